@@ -1,0 +1,102 @@
+// One of the player's neighbors, and what makes it shut.
+import ./river { Spot, Water }
+
+pub const count = 24
+
+pub type ClamId = Int where 0 <= it < count
+
+// The number of ticks since the tide began.
+pub type Tick = Size
+
+pub type Temperament = reliable | jumpy | copycat
+
+// A clam starts an alarm when it shuts because of its own water. Copycats pass it on unchanged.
+pub data Alarm { starter: ClamId, tick: Tick, water: Water }
+
+pub data Closure { alarm: Alarm, since: Tick, last_fright: Tick }
+pub type Pose = open | shut(Closure)
+
+pub data Clam { id: ClamId, spot: Spot, temperament: Temperament, pose: Pose = :open }
+
+const sight_columns = 9
+const sight_lanes = 1
+
+// How long a neighbor has been shut when a copycat notices.
+pub const reaction_ticks = 3
+
+// How long after its last fright a clam opens.
+const calming_ticks = 3
+
+pub fn Alarm.is_false(self) -> Bool { @water is not :foul }
+
+// Clams face into the current. So a panic only runs downstream, and can't feed on itself forever.
+pub fn Clam.can_see(self, other: Spot) -> Bool {
+  claim result
+    == (@spot.column - 9 <= other.column < @spot.column
+      and @spot.lane - 1 <= other.lane <= @spot.lane + 1)
+
+  1 <= @spot.column - other.column <= sight_columns
+    and (@spot.lane - other.lane).abs() <= sight_lanes
+}
+
+table is_startled(temperament: Temperament, water: Water) -> Bool {
+  :reliable | :foul            => true
+  :jumpy    | :foul or :gritty => true
+  _         | _                => false
+}
+
+fn Clam.fright(self, water: Water, neighbors: [Clam], now: Tick) -> Alarm? {
+  if is_startled(@temperament, water) { return Alarm { starter: @id, tick: now, water } }
+  if @temperament is not :copycat { return none }
+  for neighbor in neighbors {
+    :shut(closure) = neighbor.pose else continue
+    if @can_see(neighbor.spot) and now - closure.since >= reaction_ticks { return closure.alarm }
+  }
+
+  none
+}
+
+// A copycat can pick up an alarm from this neighbor.
+spec fn notices(clam: Clam, neighbor: Clam, now: Tick) -> Bool {
+  clam.can_see(neighbor.spot) and neighbor.pose is :shut(closure) and closure.since + 3 <= now
+}
+
+spec fn has_reason_to_shut(clam: Clam, water: Water, neighbors: [Clam], now: Tick) -> Bool {
+  match clam.temperament {
+    :reliable => water is :foul
+    :jumpy => water is not :clean
+    :copycat => any neighbor in neighbors { notices(clam, neighbor, now) }
+  }
+}
+
+// `water` is what touches the clam now, and `neighbors` are as they were a tick ago.
+pub fn Clam.next_pose(self, water: Water, neighbors: [Clam], now: Tick) -> Pose {
+  // It's shut exactly when it has a reason to be, or had one a moment ago.
+  claim if has_reason_to_shut(self, water, neighbors, now) {
+    result is :shut(closure) and closure.last_fright == now
+  } else if @pose is :shut(closure) and now < closure.last_fright + 3 {
+    result == @pose
+  } else {
+    result is :open
+  }
+
+  // Nobody is blamed for another clam's alarm.
+  claim if result is :shut(closure) {
+    if @pose is :shut(earlier) {
+      closure.alarm == earlier.alarm and closure.since == earlier.since
+    } else if @temperament is :copycat {
+      closure.since == now and any neighbor in neighbors {
+        @can_see(neighbor.spot) and neighbor.pose is :shut(seen) and seen.alarm == closure.alarm
+      }
+    } else {
+      closure.since == now and closure.alarm == Alarm { starter: @id, tick: now, water }
+    }
+  }
+
+  match (@pose, @fright(water, neighbors, now)) {
+    (:open, none) => :open
+    (:open, some(alarm)) => :shut(Closure { alarm, since: now, last_fright: now })
+    (:shut(closure), some(_)) => :shut(Closure { ..closure, last_fright: now })
+    (:shut(closure), none) => if now - closure.last_fright < calming_ticks { @pose } else { :open }
+  }
+}
