@@ -1,0 +1,14 @@
+test "a bed has every temperament, and no lane is led by a copycat" (seed: u64) {
+  var rng = random.new(seed)
+  clams = settle(edit rng)
+  expect Temperament.all.map(kind => clams.count(one => one.temperament == kind)) == [7, 7, 10]
+  for index, one in clams { expect one.id == index and one.pose is :open }
+  for lane in 0..river.lanes {
+    in_lane = clams.filter(one => one.spot.lane == lane)
+    expect in_lane.min_by(one => one.spot.column) is some(leader) and leader.temperament != :copycat
+  }
+}
+
+test "no two clams have the same initial" {
+  expect Set.of(List.filled_by(clam.count, id => "{initial(id)}")).size == clam.count
+}
