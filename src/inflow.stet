@@ -1,0 +1,76 @@
+// Plans the water that enters the river during one tide.
+import random { Rng }
+import ./clam { Clam }
+import ./level { Level }
+import ./river { Lane, Strip, Water }
+import ./scene
+
+pub const tide_ticks = 250
+
+// Anything that entered later wouldn't reach the player before the tide ends.
+const patch_ticks = tide_ticks - scene.home_column
+
+const min_patch_length = 6
+const max_patch_length = 11
+
+type PatchKind = hit | miss | grit
+
+// Some lanes that lie side by side.
+type Band { first: Lane, last: Lane }
+
+fn Band.covers(self, lane: Lane) -> Bool { @first <= lane <= @last }
+
+// Returns the strip that enters at each tick. Each patch starts somewhere in a time slot of its
+// own, so none hides another.
+pub fn plan(edit rng: Rng, level: Level, clams: [Clam], home: Lane) -> List<Strip> {
+  var kinds = List.filled(level.hits, PatchKind.hit)
+  kinds.grow_by(level.misses, :miss)
+  kinds.grow_by(level.grit, :grit)
+  rng.shuffle(edit kinds)
+
+  var strips = List.filled(tide_ticks, river.clean_strip)
+  slot_ticks = patch_ticks / kinds.size
+  for slot, kind in kinds {
+    // Grit is narrower than foul water, so a lane that shuts all alone is suspect.
+    (water, band) = match kind {
+      :hit => (Water.foul, pick_band(edit rng, 3, 4, band => band.covers(home)))
+      :miss => (Water.foul, pick_band(edit rng, 2, 3, band => not band.covers(home)))
+      :grit => {
+        target = jumpy_lane_near(edit rng, clams, home)
+        (Water.gritty, pick_band(edit rng, 1, 2, band => band.covers(target)))
+      }
+    }
+
+    length = rng.between(min_patch_length, max_patch_length)
+    start = slot * slot_ticks + rng.between(0, slot_ticks - length)
+    pour(edit rng, edit strips[start..start + length], band, water)
+  }
+
+  strips
+}
+
+fn pick_band(edit rng: Rng, min_width: Size, max_width: Size, suits: fn(Band) -> Bool) -> Band {
+  var bands = List<Band>()
+  for width in min_width..=max_width {
+    for first in 0..=river.lanes - width { bands.push(Band { first, last: first + width - 1 }) }
+  }
+
+  rng.choice(bands.filter(suits)) else panic("the river is wide enough to hit or miss any lane")
+}
+
+// Grit is aimed, since a panic far from the player would fool nobody.
+fn jumpy_lane_near(edit rng: Rng, clams: [Clam], home: Lane) -> Lane {
+  var jumpy = clams.filter(one => one.temperament is :jumpy)
+  jumpy.sort_by(one => (one.spot.lane - home).abs())
+  target = rng.choice(jumpy.first_items(4)) else panic("every bed has jumpy clams")
+  target.spot.lane
+}
+
+// Fills the band, leaving ragged ends.
+fn pour(edit rng: Rng, edit strips: [Strip], band: Band, water: Water) {
+  for lane in band.first..=band.last {
+    first = rng.below(2)
+    end = strips.size - rng.below(2)
+    for at in first..end { strips[at][lane] = water }
+  }
+}
