@@ -1,0 +1,61 @@
+// One tide as it's played, with a record of every tick for the replay.
+import random { Rng }
+import ./clam { Clam, Tick }
+import ./inflow
+import ./level { Level }
+import ./player { Move }
+import ./river { Lane, Strip }
+import ./scene { Scene }
+
+pub type Tide {
+  pub readonly level: Level,
+  pub readonly now: Scene,
+  starting_health: Size,
+  inflow: List<Strip>,
+
+  // The screen copies the game at every event, so the scenes are shared.
+  past: List<Frozen<Scene>> = [],
+}
+  claim @past.size == @now.tick
+  claim @now.player.harm <= @starting_health
+
+pub type Outcome = fed | starved | poisoned
+
+pub fn Tide.new(edit rng: Rng, level: Level, clams: [Clam], home: Lane, health: Size) -> Tide {
+  Tide {
+    level,
+    now: Scene.new(copy clams, home),
+    starting_health: health,
+    inflow: inflow.plan(edit rng, level, clams, home),
+  }
+}
+
+pub fn Tide.health(self) -> Size { @starting_health - @now.player.harm }
+
+pub fn Tide.ticks_left(self) -> Int { @inflow.size - @now.tick }
+
+// Returns none while the tide is still running.
+pub fn Tide.outcome(self) -> Outcome? {
+  if @health() == 0 { return :poisoned }
+  if @ticks_left() > 0 { return none }
+  if @now.player.food >= @level.food_needed { :fed } else { :starved }
+}
+
+pub fn Tide.scene_at(self, tick: Tick) -> read Scene {
+  require tick <= @now.tick
+
+  if tick == @now.tick { @now } else { @past[tick].value }
+}
+
+pub fn Tide.make(edit self, move: Move) { @now.make(move) }
+
+pub fn Tide.step(edit self) {
+  require @outcome() is none
+
+  // The record keeps the scene that was just played, and nothing in it is rewritten.
+  claim @now.tick == old @now.tick + 1
+  claim every tick in 0..@now.tick { identical(@scene_at(tick), (old self).scene_at(tick)) }
+
+  @past.push(Frozen.of(@now))
+  @now.step(@inflow[@now.tick])
+}
