@@ -29,6 +29,11 @@ const calming_ticks = 3
 
 pub fn Alarm.is_false(self) -> Bool { @water is not :foul }
 
+// Returns the false alarm that made this clam shut, if one did.
+pub fn Clam.false_alarm(self) -> Alarm? {
+  if @pose is :shut(closure) and closure.alarm.is_false() { closure.alarm } else { none }
+}
+
 // Clams face into the current. So a panic only runs downstream, and can't feed on itself forever.
 pub fn Clam.can_see(self, other: Spot) -> Bool {
   claim result
