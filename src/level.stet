@@ -2,10 +2,10 @@
 
 // `hits` and `misses` count the foul patches that do and don't cross the player's lane.
 pub table Level | title: Str     | food_needed: Size | hits: Size | misses: Size | grit: Size {
-  neap          | "Neap tide"    | 150               | 3          | 1            | 4
-  morning       | "Morning tide" | 155               | 3          | 2            | 5
-  evening       | "Evening tide" | 155               | 4          | 2            | 5
-  spring        | "Spring tide"  | 160               | 4          | 3            | 6
+  neap          | "Neap tide"    | 120               | 3          | 1            | 4
+  morning       | "Morning tide" | 135               | 3          | 2            | 5
+  evening       | "Evening tide" | 145               | 4          | 2            | 5
+  spring        | "Spring tide"  | 155               | 4          | 3            | 6
   storm         | "Storm tide"   | 160               | 5          | 3            | 6
 }
 

@@ -22,7 +22,7 @@ test "the tide stops as soon as health runs out" (seed: u64) {
 
 test "exactly the food that's needed is enough" {
   // Seed 1 has clean water for the four ticks that the shell takes to close.
-  (food, outcome) = each((149, Outcome.starved), (150, Outcome.fed))
+  (food, outcome) = each((119, Outcome.starved), (120, Outcome.fed))
   tide = played(new_tide(1), so_far => so_far.now.player.food >= food - 4)
   expect tide.now.player.food == food and tide.outcome() == outcome
 }

@@ -1,0 +1,59 @@
+// A whole game: five tides on one bed, with health and food carried from each to the next.
+import random { Rng }
+import ./bed
+import ./clam { Clam, ClamId }
+import ./false_alarms
+import ./player { Move }
+import ./river { Lane }
+import ./tide { Tide }
+
+pub const full_health = 40
+
+pub type Game {
+  pub readonly seed: u64,
+  pub readonly tide: Tide,
+
+  // The clams that the replays of earlier tides have caught starting a false alarm.
+  pub readonly known_jumpy: List<ClamId> = [],
+  earlier_food: Size = 0,
+  bed: List<Clam>,
+
+  // The player's lane in each tide. It changes so that different neighbors matter.
+  homes: List<Lane>,
+  rng: Rng,
+}
+
+pub type Ending = survived | starved | poisoned
+
+pub fn Game.new(seed: u64) -> Game {
+  var rng = random.new(seed)
+  clams = bed.settle(edit rng)
+  var homes: List<Lane> = [1, 2, 3, 4, 5]
+  rng.shuffle(edit homes)
+  tide = Tide.new(edit rng, :neap, clams, homes[0], full_health)
+  Game { seed, tide, bed: clams, homes, rng }
+}
+
+pub fn Game.total_food(self) -> Size { @earlier_food + @tide.now.player.food }
+
+// Returns none while there's more to play.
+pub fn Game.ending(self) -> Ending? {
+  match try @tide.outcome() {
+    :fed => if @tide.level.next() is none { :survived } else { none }
+    :starved => :starved
+    :poisoned => :poisoned
+  }
+}
+
+pub fn Game.make(edit self, move: Move) { @tide.make(move) }
+
+pub fn Game.step(edit self) { @tide.step() }
+
+pub fn Game.begin_next_tide(edit self) {
+  require @tide.outcome() == :fed and @ending() is none
+
+  level = @tide.level.next() else panic("a game that hasn't ended has another tide")
+  for alarm in false_alarms.find(@tide) { @known_jumpy.push_unique(alarm.starter) }
+  @earlier_food = @total_food()
+  @tide = Tide.new(edit @rng, level, @bed, @homes[Int(level)], @tide.health())
+}

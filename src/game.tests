@@ -1,0 +1,89 @@
+import ./river { Spot }
+
+// Plays a game to its end, and asks `wants_shut` before each tick.
+fn play(seed: u64, wants_shut: fn(Tide) -> Bool) -> Game {
+  var game = Game.new(seed)
+  while game.ending() is none {
+    if game.tide.outcome() is not none { game.begin_next_tide() }
+    game.make(if wants_shut(game.tide) { :close } else { :open })
+    game.step()
+  }
+
+  game
+}
+
+// Cheats, by looking at the water.
+fn foresees_foul_water(tide: Tide) -> Bool {
+  home = tide.now.home
+  [1, 2, 3, 4, 5].any(
+    ahead => tide.now.river.at(Spot { ..home, column: home.column - ahead }) is :foul
+  )
+}
+
+// Shuts whenever a clam in the player's own lane is shut.
+fn follows_the_crowd(tide: Tide) -> Bool {
+  tide.now.clams.any(one => one.spot.lane == tide.now.home.lane and one.pose is :shut(_))
+}
+
+// Looks back at the water that's now `ahead` ticks from the player. Were this lane's clams, apart
+// from the copycats, all shut as it passed them?
+fn has_shut_lane(tide: Tide, lane: Int, ahead: Int) -> Bool {
+  witnesses = tide.now.clams.filter(one => one.spot.lane == lane and one.temperament != :copycat)
+  not witnesses.is_empty() and witnesses.all(one => {
+    passed_at = tide.now.tick + ahead - (tide.now.home.column - one.spot.column)
+    if passed_at > tide.now.tick { return true }  // This one hasn't met it yet.
+    passed_at >= 0 and tide.scene_at(passed_at).clams[one.id].pose is :shut(_)
+  })
+}
+
+// Knows who the copycats are, but sees only shells. It shuts for water that has shut three lanes
+// side by side.
+fn reads_the_bed(tide: Tide) -> Bool {
+  home = tide.now.home.lane
+  for ahead in 1..=5 {
+    if not has_shut_lane(tide, home, ahead) { continue }
+    for first in home - 2..=home {
+      // A patch's front is ragged, so the other lanes get a tick longer.
+      if [0, 1, 2].all(offset => has_shut_lane(tide, first + offset, ahead + 1)) { return true }
+    }
+  }
+
+  false
+}
+
+test "a clam that could see the water would never be harmed or go hungry" {
+  game = play(u64(each(0..20)), foresees_foul_water)
+  expect game.ending() == :survived and game.tide.level == :storm
+  expect game.tide.health() == full_health
+}
+
+test "the neighbors' shells are warning enough to survive unharmed" {
+  game = play(u64(each(0..20)), reads_the_bed)
+  expect game.ending() == :survived and game.tide.health() == full_health
+}
+
+// It sits out every panic, and it reopens when the neighbors do, before the patch has passed it.
+test "following the crowd loses" {
+  expect play(u64(each(0..20)), follows_the_crowd).ending() != :survived
+}
+
+test "never closing ends in poison, and every tick until then is counted" (seed: u64) {
+  game = play(seed, _ => false)
+  expect game.ending() == :poisoned
+  expect game.total_food() + full_health == 250 * Int(game.tide.level) + game.tide.now.tick
+}
+
+test "the next tide has the same bed, a new lane, and what the last one left" {
+  var game = Game.new(7)
+  while game.tide.outcome() is none { game.step() }
+  before = game
+  expect before.known_jumpy.is_empty()
+
+  game.begin_next_tide()
+  expect game.tide.level == :morning and game.tide.now.tick == 0
+  expect game.tide.now.clams == before.tide.scene_at(0).clams
+  expect game.tide.now.home != before.tide.now.home
+  expect game.tide.health() == before.tide.health() and game.total_food() == before.total_food()
+  expect Set.of(game.known_jumpy)
+    == Set.of(false_alarms.find(before.tide).map(alarm => alarm.starter))
+}
