@@ -1,0 +1,126 @@
+// Draws the river and its clams. A cell of water is two characters wide and two high.
+import random
+import extra/tui { Color, Frame, Style }
+import ./bed
+import ./clam { ClamId }
+import ./palette
+import ./player { Shell }
+import ./river { River, Spot }
+import ./sighting { Look, Sighting }
+
+pub const width = 2 * river.length
+
+// There's a row for each bank.
+pub const height = 2 * river.lanes + 2
+
+// The characters at each end of a raised lid, and along its middle.
+type Lid { edge: Char, middle: Char }
+
+const wide_open = Lid { edge: '▄', middle: '█' }
+
+table lid_of(shell: Shell) -> Lid? {
+  :open       => wide_open
+  :closing(4) => Lid { edge: '▃', middle: '▆' }
+  :closing(3) => Lid { edge: '▂', middle: '▄' }
+  :closing(2) => Lid { edge: '▁', middle: '▂' }
+  :closing(_) => Lid { edge: ' ', middle: '▁' }
+  :shut       => none
+}
+
+table color_of(look: Look) -> Color {
+  :open     => palette.open_shell
+  :snapping => palette.snap
+  :shut     => palette.shut_shell
+}
+
+// `water` is what the picture shows, which during a tide is a clean river.
+type Picture { frame: Frame, sighting: Sighting, water: River }
+
+// Draws the river as the player sees it. Clams in `known_jumpy` are marked.
+pub fn murky(sighting: Sighting, known_jumpy: [ClamId], is_hurting: Bool) -> Frame {
+  var picture = Picture.new(sighting, River.new(), is_hurting)
+  for neighbor in sighting.neighbors {
+    if known_jumpy.has(neighbor.id) {
+      picture.put(x_of(neighbor.spot) + 3, y_of(neighbor.spot) + 1, "!", palette.false_alarm)
+    }
+  }
+
+  picture.frame
+}
+
+fn x_of(spot: Spot) -> Int { 2 * spot.column }
+
+fn y_of(spot: Spot) -> Int { 1 + 2 * spot.lane }
+
+fn spot_at(x: Int, y: Int) -> Spot { Spot { column: x / 2, lane: (y - 1) / 2 } }
+
+fn Picture.new(sighting: Sighting, water: River, is_hurting: Bool) -> Picture {
+  var picture = Picture { frame: Frame.new((width, height)), sighting, water }
+  picture.frame.put(0, 0, "▄".repeat(width), palette.ink(palette.bank))
+  picture.frame.put(0, height - 1, "▀".repeat(width), palette.ink(palette.bank))
+  picture.draw_water()
+  for neighbor in sighting.neighbors {
+    lid: Lid? = if neighbor.look is :open { wide_open } else { none }
+    picture.draw_clam(neighbor.spot, bed.initial(neighbor.id), lid, color_of(neighbor.look))
+    if neighbor.look is :snapping { picture.put_above(neighbor.spot, `\ | /`, palette.snap) }
+  }
+
+  color = if is_hurting { palette.harm } else { palette.you }
+  picture.draw_clam(sighting.home, "YOU", lid_of(sighting.shell), color)
+  picture
+}
+
+fn Picture.draw_water(edit self) {
+  for y in 1..height - 1 {
+    for x in 0..width {
+      match @water.at(spot_at(x, y)) {
+        :clean => @put(x, y, fleck(x - 2 * @sighting.tick, y), palette.silt)
+        :gritty => @put(x, y, ":", palette.grit)
+        :foul => @put(x, y, "▒", palette.foul)
+      }
+    }
+  }
+}
+
+// Flecks drift with the current, to show its speed. They have nothing to do with the water's state.
+fn fleck(distance: Int, y: Int) -> Str {
+  var rng = random.stream(distance, y)
+  match rng.below(36) {
+    0 => "~"
+    1 => "·"
+    else => " "
+  }
+}
+
+fn Picture.draw_clam(edit self, spot: Spot, label: Str, lid: Lid?, color: Color) {
+  left = x_of(spot) - label.size / 2
+  y = y_of(spot) + 1
+  if lid is some(raised) {
+    middle = "{raised.middle}".repeat(label.size + 2)
+    @put_above(spot, "{raised.edge}{middle}{raised.edge}", color)
+    @put(left - 2, y, "▀▄{label}▄▀", color)
+  } else {
+    @put(left - 2, y, "▄█{label}█▄", color)
+    @frame.put(left, y, label, Style { ..palette.bold(color), reverse: true })
+  }
+}
+
+fn Picture.put_above(edit self, spot: Spot, text: Str, color: Color) {
+  @put(x_of(spot) - text.char_count() / 2, y_of(spot), text, color)
+}
+
+// Keeps the water's color behind each character.
+fn Picture.put(edit self, left: Int, y: Int, text: Str, color: Color) {
+  for offset, char in text.char_list() {
+    x = left + offset
+    @frame.put(x, y, "{char}", Style { color, background: @background(spot_at(x, y)) })
+  }
+}
+
+fn Picture.background(self, spot: Spot) -> Color {
+  match @water.at(spot) {
+    :clean => if spot.lane == @sighting.home.lane { palette.home_lane } else { palette.murk }
+    :gritty => palette.grit_depths
+    :foul => palette.foul_depths
+  }
+}
