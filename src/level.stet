@@ -10,3 +10,5 @@ pub table Level | title: Str     | food_needed: Size | hits: Size | misses: Size
 }
 
 pub fn Level.next(self) -> Level? { Level.all.get(Int(self) + 1) }
+
+pub fn Level.heading(self) -> Text { "{@title}, {Int(self) + 1} of {Level.all.size}" }

@@ -1,0 +1,69 @@
+// The screen during a tide, and while it waits to begin or resume.
+import ./app
+import ./game { Game }
+import ./inflow
+import ./page { Page, panel_row }
+import ./palette
+import ./river_view
+import ./sighting { Sighting }
+
+pub fn feeding(state: Game) -> Page {
+  tide = state.tide
+  var sheet = river_and_meters(state)
+  if tide.was_harmed_at(tide.now.tick) {
+    sheet.put_centered(panel_row, "FOUL WATER! It burns!", palette.bold(palette.harm))
+  } else {
+    sheet.put_centered(panel_row, status(Sighting.new(tide.now)), palette.ink(palette.you))
+  }
+
+  action = if tide.now.player.shell is :shut { "open " } else { "close" }
+  sheet.put_keys([("Space", action), ("p", "pause"), ("q", "quit")])
+  sheet
+}
+
+pub fn waiting(state: Game) -> Page {
+  var sheet = river_and_meters(state)
+  (message, action) = if state.tide.now.tick > 0 {
+    ("Paused.", "resume")
+  } else if state.known_jumpy.is_empty() {
+    ("The water in the lighter lane is coming to you. Watch who shuts in it.", "begin")
+  } else {
+    ("You've washed into a new lane. Clams marked ! have cried wolf before.", "begin")
+  }
+
+  sheet.put_centered(panel_row, message, palette.bold(palette.snap))
+  sheet.put_keys([("Enter", action), ("q", "quit")])
+  sheet
+}
+
+fn status(seen: Sighting) -> Str {
+  is_last = seen.neighbors.all(one => one.spot.lane != seen.home.lane or one.look is not :open)
+  match seen.shell {
+    :open if is_last => "You're the last clam open in your lane. Do they know something?"
+    :open => "Open and feeding."
+    :closing(_) => "Closing..."
+    :shut => "Shut tight: safe, and hungry."
+  }
+}
+
+fn river_and_meters(state: Game) -> Page {
+  tide = state.tide
+  var sheet = Page.new()
+  sheet.put_header(tide.level.heading(), "current → → →")
+  is_hurting = tide.was_harmed_at(tide.now.tick)
+  sheet.put_river(river_view.murky(Sighting.new(tide.now), state.known_jumpy, is_hurting))
+
+  food = tide.now.player.food
+  needed = tide.level.food_needed
+  food_note = if food < needed { "{food} of {needed} needed" } else { "{food}, and that's enough" }
+  sheet.put_meter(panel_row + 2, "Food", food, needed, palette.food, food_note)
+
+  health = tide.health()
+  health_note = "{health} of {game.full_health}"
+  sheet.put_meter(panel_row + 3, "Health", health, game.full_health, palette.harm, health_note)
+
+  left = tide.ticks_left()
+  time_note = "{(app.tick_time * left).ms().ceil_div(1000)}s left"
+  sheet.put_meter(panel_row + 4, "Tide", left, inflow.tide_ticks, palette.silt, time_note)
+  sheet
+}

@@ -1,0 +1,66 @@
+// The fixed-size page that every screen is drawn on, and the parts that screens share.
+import extra/tui { Color, Frame, Run, Style }
+import ./palette
+import ./river_view
+
+pub const width = 80
+pub const height = 24
+
+// The first row below the river.
+pub const panel_row = 1 + river_view.height
+
+pub type Page { pub readonly frame: Frame }
+
+pub fn Page.new() -> Page { Page { frame: dark_frame(width, height) } }
+
+pub fn dark_frame(columns: Size, rows: Size) -> Frame {
+  var frame = Frame.new((columns, rows))
+  for row in 0..rows { frame.put(0, row, " ".repeat(columns), palette.plain) }
+  frame
+}
+
+pub fn Page.put(edit self, column: Int, row: Int, text: Str, style: Style = palette.plain) {
+  @frame.put(column, row, text, style)
+}
+
+pub fn Page.put_centered(edit self, row: Int, text: Str, style: Style = palette.plain) {
+  @put((width - text.char_count()) / 2, row, text, style)
+}
+
+pub fn Page.put_header(edit self, left: Str, right: Str) {
+  @put(1, 0, "LAST CLAM OPEN", palette.bold(palette.you))
+  @put(18, 0, left)
+  @put(width - 1 - right.char_count(), 0, right, palette.faint)
+}
+
+pub fn Page.put_river(edit self, picture: Frame) { @frame.put_frame(1, 1, picture) }
+
+const meter_width = 40
+
+// A meter stays full once `value` has reached `full`.
+pub fn Page.put_meter(
+  edit self,
+  row: Int,
+  title: Str,
+  value: Int,
+  full: Int,
+  color: Color,
+  note: Str,
+) {
+  filled = (min(value, full) * meter_width).ceil_div(full)
+  @put(2, row, title)
+  @put(10, row, "·".repeat(meter_width), palette.faint)
+  @put(10, row, "■".repeat(filled), palette.ink(color))
+  @put(12 + meter_width, row, note)
+}
+
+// Lists keys, and what each does, along the bottom.
+pub fn Page.put_keys(edit self, keys: [(Str, Str)]) {
+  var column = 2
+  for (key, action) in keys {
+    @put(column, height - 1, key, palette.bold(palette.snap))
+    column += key.char_count() + 1
+    @put(column, height - 1, action, palette.faint)
+    column += action.char_count() + 3
+  }
+}
