@@ -13,17 +13,17 @@ pub const width = 2 * river.length
 // There's a row for each bank.
 pub const height = 2 * river.lanes + 2
 
-// The characters at each end of a raised lid, and along its middle.
-type Lid { edge: Char, middle: Char }
+// A clam is seen from the side, with its lip upstream and its hinge above its label.
+type Lid { lip: Str, hinge: Str }
 
-const wide_open = Lid { edge: '▄', middle: '█' }
+const wide_open = Lid { lip: "▀▀█", hinge: "▄" }
 
 table lid_of(shell: Shell) -> Lid? {
   :open       => wide_open
-  :closing(4) => Lid { edge: '▃', middle: '▆' }
-  :closing(3) => Lid { edge: '▂', middle: '▄' }
-  :closing(2) => Lid { edge: '▁', middle: '▂' }
-  :closing(_) => Lid { edge: ' ', middle: '▁' }
+  :closing(4) => Lid { lip: "▇▆▅", hinge: "▃" }
+  :closing(3) => Lid { lip: "▅▄▃", hinge: "▂" }
+  :closing(2) => Lid { lip: "▃▂▂", hinge: "▁" }
+  :closing(_) => Lid { lip: "▁▁▁", hinge: " " }
   :shut       => none
 }
 
@@ -93,16 +93,15 @@ fn fleck(distance: Int, y: Int) -> Str {
 }
 
 fn Picture.draw_clam(edit self, spot: Spot, label: Str, lid: Lid?, color: Color) {
-  left = x_of(spot) - label.size / 2
+  left = x_of(spot) + 1
   y = y_of(spot) + 1
   if lid is some(raised) {
-    middle = "{raised.middle}".repeat(label.size + 2)
-    @put_above(spot, "{raised.edge}{middle}{raised.edge}", color)
-    @put(left - 2, y, "▀▄{label}▄▀", color)
-  } else {
-    @put(left - 2, y, "▄█{label}█▄", color)
-    @frame.put(left, y, label, Style { ..palette.bold(color), reverse: true })
+    @put(left - 3, y - 1, "{raised.lip}{raised.hinge.repeat(label.size)}", color)
   }
+
+  lower_lip = if lid is none { "▄▆█" } else { "▂▂▃" }
+  @put(left - 3, y, "{lower_lip}{label}▆", color)
+  @frame.put(left, y, label, Style { ..palette.bold(color), reverse: true })
 }
 
 fn Picture.put_above(edit self, spot: Spot, text: Str, color: Color) {
