@@ -1,14 +1,17 @@
 // Which screen the player is on, and what they can do there. Nothing here knows about the terminal.
 import ./game { Game }
+import ./replay { Replay }
 
-pub type Screen = waiting | feeding
+pub type Screen = waiting | feeding | replay(Replay)
 
 pub type App { pub readonly game: Game, pub readonly screen: Screen }
 
 // What each of these means depends on the screen.
-pub type Button = space | enter | up | down | pause
+pub type Button = space | enter | up | down | left | right | pause
 
 pub const tick_time = 200ms
+const replay_tick_time = 100ms
+const seek_ticks = 5
 
 pub fn App.new(seed: u64) -> App { App { game: Game.new(seed), screen: :waiting } }
 
@@ -16,6 +19,7 @@ pub fn App.press(edit self, button: Button) {
   match @screen {
     :waiting => if button is :enter | :space | :pause { @screen = :feeding }
     :feeding => @press_while_feeding(button)
+    :replay(_) => @press_in_replay(button)
   }
 }
 
@@ -25,13 +29,42 @@ fn App.press_while_feeding(edit self, button: Button) {
     :down => @game.make(:close)
     :up => @game.make(:open)
     :pause => @screen = :waiting
-    :enter => {}
+    :enter | :left | :right => {}
   }
 }
 
-// Whether `tick` has anything to do.
-pub fn App.is_running(self) -> Bool { @screen is :feeding and @game.tide.outcome() is none }
+fn App.press_in_replay(edit self, button: Button) {
+  :replay(playback) = edit @screen else panic("the replay is on the screen")
+  match button {
+    :space | :pause => playback.play_or_pause()
+    :left => playback.seek(-seek_ticks)
+    :right => playback.seek(seek_ticks)
+    :up => playback.go_to_previous_alarm()
+    :down => playback.go_to_next_alarm()
+    :enter => @leave_replay()
+  }
+}
+
+fn App.leave_replay(edit self) {
+  if @game.ending() is none {
+    @game.begin_next_tide()
+    @screen = :waiting
+  }
+}
+
+// Returns how often to call `tick`, or none if nothing is moving.
+pub fn App.tick_period(self) -> Duration? {
+  match @screen {
+    :feeding => tick_time
+    :replay(playback) if playback.is_playing => replay_tick_time
+    else => none
+  }
+}
 
 pub fn App.tick(edit self) {
-  if @is_running() { @game.step() }
+  if edit @screen is :replay(playback) { return playback.seek(1) }
+  if @screen is :feeding {
+    @game.step()
+    if @game.tide.outcome() is not none { @screen = :replay(Replay.new(@game.tide)) }
+  }
 }

@@ -6,6 +6,7 @@ import ./clam { ClamId }
 import ./palette
 import ./player { Shell }
 import ./river { River, Spot }
+import ./scene { Scene }
 import ./sighting { Look, Sighting }
 
 pub const width = 2 * river.length
@@ -17,6 +18,8 @@ pub const height = 2 * river.lanes + 2
 type Lid { lip: Str, hinge: Str }
 
 const wide_open = Lid { lip: "▀▀█", hinge: "▄" }
+
+const snap_lines = `\ | /`
 
 table lid_of(shell: Shell) -> Lid? {
   :open       => wide_open
@@ -48,6 +51,20 @@ pub fn murky(sighting: Sighting, known_jumpy: [ClamId], is_hurting: Bool) -> Fra
   picture.frame
 }
 
+// Draws the river as it really was. A clam that a false alarm has shut is tagged with its starter.
+pub fn revealed(scene: Scene, is_hurting: Bool) -> Frame {
+  var picture = Picture.new(Sighting.new(scene), scene.river, is_hurting)
+  for one in scene.clams {
+    alarm = one.false_alarm() else continue
+    starter = bed.name(alarm.starter)
+    tag = if one.id == alarm.starter { "{starter.upper_ascii()}!" } else { "←{starter}" }
+    picture.draw_clam(one.spot, bed.initial(one.id), none, palette.false_alarm)
+    picture.put_above(one.spot, tag.pad_end(snap_lines.size), palette.false_alarm)
+  }
+
+  picture.frame
+}
+
 fn x_of(spot: Spot) -> Int { 2 * spot.column }
 
 fn y_of(spot: Spot) -> Int { 1 + 2 * spot.lane }
@@ -62,7 +79,7 @@ fn Picture.new(sighting: Sighting, water: River, is_hurting: Bool) -> Picture {
   for neighbor in sighting.neighbors {
     lid: Lid? = if neighbor.look is :open { wide_open } else { none }
     picture.draw_clam(neighbor.spot, bed.initial(neighbor.id), lid, color_of(neighbor.look))
-    if neighbor.look is :snapping { picture.put_above(neighbor.spot, `\ | /`, palette.snap) }
+    if neighbor.look is :snapping { picture.put_above(neighbor.spot, snap_lines, palette.snap) }
   }
 
   color = if is_hurting { palette.harm } else { palette.you }

@@ -22,3 +22,20 @@ test "all through a tide, the shells show and the water doesn't" {
     }
   }
 }
+
+test "the replay shows the water that was in each cell, wherever no clam hides it" {
+  tide = played(new_tide(1, :storm), _ => false)
+  for tick in 0..=250 by 5 {
+    scene = tide.scene_at(tick)
+    rows = revealed(scene, false).text().lines().map(line => line.pad_end(width).char_list())
+    shells = scene.clams.map(one => one.spot) + [scene.home]
+    for column in 0..river.length {
+      for lane in 0..river.lanes {
+        if shells.any(spot => spot.lane == lane and (spot.column - column).abs() <= 2) { continue }
+        drawn = rows[1 + 2 * lane][2 * column]
+        water = scene.river.at(Spot { column, lane })
+        expect (drawn == '▒') == (water is :foul) and (drawn == ':') == (water is :gritty)
+      }
+    }
+  }
+}

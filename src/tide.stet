@@ -47,6 +47,10 @@ pub fn Tide.scene_at(self, tick: Tick) -> read Scene {
   if tick == @now.tick { @now } else { @past[tick].value }
 }
 
+pub fn Tide.was_fed_at(self, tick: Tick) -> Bool {
+  tick > 0 and @scene_at(tick).player.food > @scene_at(tick - 1).player.food
+}
+
 pub fn Tide.was_harmed_at(self, tick: Tick) -> Bool {
   tick > 0 and @scene_at(tick).player.harm > @scene_at(tick - 1).player.harm
 }

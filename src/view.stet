@@ -4,12 +4,15 @@ import extra/tui
 import ./app { App, Button }
 import ./feeding_view
 import ./page { Page }
+import ./replay_view
 
 const buttons: List<(tui.Key, Button)> = [
   (:char(' '), :space),
   (:enter, :enter),
   (:up, :up),
   (:down, :down),
+  (:left, :left),
+  (:right, :right),
   (:char('p'), :pause),
 ]
 
@@ -20,7 +23,7 @@ pub fn show(edit state: App) {
   }
 
   if ui.is_pressed(:char('q')) { ui.quit() }
-  if state.is_running() and ui.every("tick", app.tick_time) { state.tick() }
+  if state.tick_period() is some(period) and ui.every("tick", period) { state.tick() }
   ui.canvas((edit frame) => frame.put_frame(0, 0, page_for(state).frame))
 }
 
@@ -28,5 +31,6 @@ fn page_for(state: App) -> Page {
   match state.screen {
     :waiting => feeding_view.waiting(state.game)
     :feeding => feeding_view.feeding(state.game)
+    :replay(playback) => replay_view.show(state.game.tide, playback)
   }
 }

@@ -1,3 +1,6 @@
+import ./bed
+import ./false_alarms
+
 // Plays the game by its keys, with no terminal.
 type Sitting { state: App, session: ui.Session }
 
@@ -11,6 +14,13 @@ fn Sitting.new(seed: u64 = 1) -> Sitting {
 fn Sitting.feeding(seed: u64 = 1) -> Sitting {
   var sitting = Sitting.new(seed)
   sitting.press("\r")
+  sitting
+}
+
+// The player stayed open all through the first tide, and its replay has just begun.
+fn Sitting.replaying() -> Sitting {
+  var sitting = Sitting.feeding()
+  sitting.wait(250)
   sitting
 }
 
@@ -34,6 +44,8 @@ fn Sitting.wait(edit self, ticks: Int) {
 
 const up = "\x1b[A"
 const down = "\x1b[B"
+const right = "\x1b[C"
+const left = "\x1b[D"
 
 test "the tide waits for the player, and then brings five food a second" {
   var sitting = Sitting.new()
@@ -75,4 +87,34 @@ test "foul water is felt only through an open shell" {
   while sitting.state.game.tide.now.home_water() is not :foul { sitting.wait(1) }
   expect sitting.shows("FOUL WATER") == is_open
   expect sitting.shows(if is_open { "39 of 40" } else { "40 of 40" })
+}
+
+test "the replay runs at double speed, and can be paused and wound" {
+  var sitting = Sitting.replaying()
+  expect sitting.shows("Replay at 0.0s")
+  sitting.session.advance(100ms)
+  expect sitting.shows("Replay at 0.2s")
+  sitting.press(" {right}{right}{left}")
+  sitting.wait(3)
+  expect sitting.shows("Replay paused at 1.2s")
+}
+
+test "the replay names the starter of each false alarm" {
+  var sitting = Sitting.replaying()
+  alarms = false_alarms.find(sitting.state.game.tide)
+  expect not alarms.is_empty()
+  for index, alarm in alarms {
+    if index == 0 or alarms[index - 1].tick < alarm.tick { sitting.press(down) }
+    name = bed.name(alarm.starter)
+    expect sitting.shows("{name} started a false alarm") and sitting.shows("{name.upper_ascii()}!")
+  }
+}
+
+test "after the replay, the next tide waits, with the culprits marked" {
+  var sitting = Sitting.replaying()
+  culprit = false_alarms.find(sitting.state.game.tide)[0].starter
+  sitting.press("\r")
+  sitting.wait(3)
+  expect sitting.shows("Morning tide, 2 of 5") and sitting.shows(" 0 of 135 needed")
+  expect sitting.shows("{bed.initial(culprit)}▆!")
 }
