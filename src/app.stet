@@ -1,8 +1,8 @@
 // Which screen the player is on, and what they can do there. Nothing here knows about the terminal.
-import ./game { Game }
+import ./game { Ending, Game }
 import ./replay { Replay }
 
-pub type Screen = waiting | feeding | replay(Replay)
+pub type Screen = waiting | feeding | results(Replay) | replay(Replay) | game_over(Ending)
 
 pub type App { pub readonly game: Game, pub readonly screen: Screen }
 
@@ -19,7 +19,11 @@ pub fn App.press(edit self, button: Button) {
   match @screen {
     :waiting => if button is :enter | :space | :pause { @screen = :feeding }
     :feeding => @press_while_feeding(button)
+
+    // Space does nothing here, since it may have been meant for the shell as the tide ended.
+    :results(playback) => if button is :enter { @screen = :replay(playback) }
     :replay(_) => @press_in_replay(button)
+    :game_over(_) => if button is :enter { self = App { game: @game.another(), screen: :waiting } }
   }
 }
 
@@ -46,7 +50,9 @@ fn App.press_in_replay(edit self, button: Button) {
 }
 
 fn App.leave_replay(edit self) {
-  if @game.ending() is none {
+  if @game.ending() is some(ending) {
+    @screen = :game_over(ending)
+  } else {
     @game.begin_next_tide()
     @screen = :waiting
   }
@@ -65,6 +71,6 @@ pub fn App.tick(edit self) {
   if edit @screen is :replay(playback) { return playback.seek(1) }
   if @screen is :feeding {
     @game.step()
-    if @game.tide.outcome() is not none { @screen = :replay(Replay.new(@game.tide)) }
+    if @game.tide.outcome() is not none { @screen = :results(Replay.new(@game.tide)) }
   }
 }

@@ -9,6 +9,9 @@ import ./tide { Tide }
 
 pub const full_health = 40
 
+// A seed that the game picks is below this, so that it's easy to pass on.
+pub const short_seeds = 1_000_000
+
 pub type Game {
   pub readonly seed: u64,
   pub readonly tide: Tide,
@@ -32,6 +35,12 @@ pub fn Game.new(seed: u64) -> Game {
   rng.shuffle(edit homes)
   tide = Tide.new(edit rng, :neap, clams, homes[0], full_health)
   Game { seed, tide, bed: clams, homes, rng }
+}
+
+// Returns a fresh game on another river.
+pub fn Game.another(self) -> Game {
+  var rng = copy @rng
+  Game.new(u64(rng.below(short_seeds)))
 }
 
 pub fn Game.total_food(self) -> Size { @earlier_food + @tide.now.player.food }

@@ -7,6 +7,7 @@ import screen_io { ScreenIo }
 import terminal
 import extra/term_ui as ui
 import ./app { App }
+import ./game
 import ./view
 
 // Feed for as long as you dare, judging unseen foul water by the way your neighbors snap shut.
@@ -15,9 +16,6 @@ data Options {
 }
 
 Options is cli.Cli { seed as "--seed N" }
-
-// A random river's number is short, so that it's easy to pass on.
-const random_seeds = 1_000_000
 
 // How long the program has to finish after a signal such as SIGTERM.
 const time_to_stop = 5s
@@ -38,7 +36,7 @@ fn run_on_screen(edit app: App) -> ui.Ending {
 
 fn main() -> u8 {
   options = cli.read<Options>("last-clam-open") catch e { return cli.report(e) }
-  var app = App.new(options.seed else u64(Random.below(random_seeds)))
+  var app = App.new(options.seed else u64(Random.below(game.short_seeds)))
   ending = run_on_screen(edit app) catch e {
     return io.report(1, "last-clam-open: can't use the terminal: {e}")
   }

@@ -55,6 +55,16 @@ pub fn Tide.was_harmed_at(self, tick: Tick) -> Bool {
   tick > 0 and @scene_at(tick).player.harm > @scene_at(tick - 1).player.harm
 }
 
+// The food that drifted past while the player was shut.
+pub fn Tide.missed_food(self) -> Size {
+  var missed: Size = 0
+  for tick in 1..=@now.tick {
+    if @scene_at(tick).home_water() is not :foul and not @was_fed_at(tick) { missed += 1 }
+  }
+
+  missed
+}
+
 pub fn Tide.make(edit self, move: Move) { @now.make(move) }
 
 pub fn Tide.step(edit self) {

@@ -5,6 +5,7 @@ test "staying shut starves" (seed: u64, level: Level) {
   tide = played(new_tide(seed, level), _ => true)
   expect tide.outcome() == :starved and tide.now.tick == 250
   expect (tide.now.player.food, tide.now.player.harm) == (4, 0)
+  expect tide.missed_food() == 246 - tide.inflow.count(strip => strip[3] is :foul)
 }
 
 test "staying open takes in every tick of the water in the player's lane" (seed: u64, home: Lane) {

@@ -5,6 +5,7 @@ import ./app { App, Button }
 import ./feeding_view
 import ./page { Page }
 import ./replay_view
+import ./results_view
 
 const buttons: List<(tui.Key, Button)> = [
   (:char(' '), :space),
@@ -31,6 +32,8 @@ fn page_for(state: App) -> Page {
   match state.screen {
     :waiting => feeding_view.waiting(state.game)
     :feeding => feeding_view.feeding(state.game)
+    :results(playback) => results_view.tide_results(state.game.tide, playback.alarms)
     :replay(playback) => replay_view.show(state.game.tide, playback)
+    :game_over(ending) => results_view.game_results(state.game, ending)
   }
 }

@@ -21,6 +21,7 @@ fn Sitting.feeding(seed: u64 = 1) -> Sitting {
 fn Sitting.replaying() -> Sitting {
   var sitting = Sitting.feeding()
   sitting.wait(250)
+  sitting.press("\r")
   sitting
 }
 
@@ -117,4 +118,46 @@ test "after the replay, the next tide waits, with the culprits marked" {
   sitting.wait(3)
   expect sitting.shows("Morning tide, 2 of 5") and sitting.shows(" 0 of 135 needed")
   expect sitting.shows("{bed.initial(culprit)}▆!")
+}
+
+test "a starved player gets results, a replay, the truth about the bed, and then a new river" {
+  var sitting = Sitting.feeding()
+  sitting.press(" ")
+  sitting.wait(250)
+  sitting.press(" ")
+  expect sitting.shows("You have starved") and sitting.shows("Food   4, and you needed 120")
+  sitting.press("\r")
+  expect sitting.shows("Replay at")
+  sitting.press("\r")
+  expect sitting.shows("You ate 4 food") and sitting.shows("Copycats") and sitting.shows("--seed 1")
+  sitting.press("\r")
+  expect sitting.shows(" 0 of 120 needed") and sitting.state.game.seed != 1
+}
+
+test "a poisoned player's tide ends early, and its replay plays to that moment" {
+  var sitting = Sitting.replaying()
+  while not sitting.shows("You have been poisoned") {
+    sitting.press("\r")
+    sitting.wait(1)
+  }
+
+  sitting.press("\r")
+  sitting.wait(250)
+  expect sitting.shows("Replay paused")
+  expect sitting.state.screen is :replay(playback)
+    and playback.tick == sitting.state.game.tide.now.tick
+  sitting.press("\r")
+  expect sitting.shows("who was poisoned")
+}
+
+test "every screen can be drawn, whatever is pressed and when" (
+  seed: u64,
+  steps: List<(Button, u8)>,
+) {
+  var state = App.new(seed)
+  for (button, ticks) in steps {
+    state.press(button)
+    for _ in 0..ticks { state.tick() }
+    expect page_for(state).frame.text().contains("q quit")
+  }
 }
