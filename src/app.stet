@@ -2,7 +2,7 @@
 import ./game { Ending, Game }
 import ./replay { Replay }
 
-pub type Screen = waiting | feeding | results(Replay) | replay(Replay) | game_over(Ending)
+pub type Screen = title | waiting | feeding | results(Replay) | replay(Replay) | game_over(Ending)
 
 pub type App { pub readonly game: Game, pub readonly screen: Screen }
 
@@ -13,10 +13,11 @@ pub const tick_time = 200ms
 const replay_tick_time = 100ms
 const seek_ticks = 5
 
-pub fn App.new(seed: u64) -> App { App { game: Game.new(seed), screen: :waiting } }
+pub fn App.new(seed: u64) -> App { App { game: Game.new(seed), screen: :title } }
 
 pub fn App.press(edit self, button: Button) {
   match @screen {
+    :title => if button is :enter | :space { @screen = :waiting }
     :waiting => if button is :enter | :space | :pause { @screen = :feeding }
     :feeding => @press_while_feeding(button)
 

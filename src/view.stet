@@ -6,6 +6,7 @@ import ./feeding_view
 import ./page { Page }
 import ./replay_view
 import ./results_view
+import ./title_view
 
 const buttons: List<(tui.Key, Button)> = [
   (:char(' '), :space),
@@ -30,6 +31,7 @@ pub fn show(edit state: App) {
 
 fn page_for(state: App) -> Page {
   match state.screen {
+    :title => title_view.show()
     :waiting => feeding_view.waiting(state.game)
     :feeding => feeding_view.feeding(state.game)
     :results(playback) => results_view.tide_results(state.game.tide, playback.alarms)

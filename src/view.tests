@@ -13,7 +13,7 @@ fn Sitting.new(seed: u64 = 1) -> Sitting {
 // The first tide has just begun.
 fn Sitting.feeding(seed: u64 = 1) -> Sitting {
   var sitting = Sitting.new(seed)
-  sitting.press("\r")
+  sitting.press("\r\r")
   sitting
 }
 
@@ -48,8 +48,10 @@ const down = "\x1b[B"
 const right = "\x1b[C"
 const left = "\x1b[D"
 
-test "the tide waits for the player, and then brings five food a second" {
+test "after the title, the tide waits for the player, and then brings five food a second" {
   var sitting = Sitting.new()
+  expect sitting.shows("some are copycats")
+  sitting.press("\r")
   sitting.wait(5)
   expect sitting.shows(" 0 of 120 needed") and sitting.shows("50s left")
   sitting.press("\r")

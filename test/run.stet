@@ -26,6 +26,8 @@ fn main() {
   :started(child) = exec.start(program, options) else panic("it didn't start")
   terminal = Exec.stream(child, :input) else panic("it has no terminal")
   var screen = tui.Pane.new(80, 24, 0)
+  wait_for(terminal, edit screen, "some are jumpy")
+  terminal.add("\r".bytes)
   wait_for(terminal, edit screen, "0 of 120 needed")
   terminal.add("\r ".bytes)
   wait_for(terminal, edit screen, "Shut tight")
