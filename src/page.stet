@@ -13,10 +13,17 @@ pub type Page { pub readonly frame: Frame }
 
 pub fn Page.new() -> Page { Page { frame: dark_frame(width, height) } }
 
-pub fn dark_frame(columns: Size, rows: Size) -> Frame {
+fn dark_frame(columns: Size, rows: Size) -> Frame {
   var frame = Frame.new((columns, rows))
   for row in 0..rows { frame.put(0, row, " ".repeat(columns), palette.plain) }
   frame
+}
+
+pub fn Page.center_on(self, edit screen: Frame) {
+  screen = dark_frame(screen.columns, screen.rows)
+
+  // A terminal that has just shrunk can be smaller than the page until it's laid out again.
+  screen.put_frame(max(screen.columns - width, 0) / 2, max(screen.rows - height, 0) / 2, @frame)
 }
 
 pub fn Page.put(edit self, column: Int, row: Int, text: Str, style: Style = palette.plain) {

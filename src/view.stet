@@ -20,13 +20,25 @@ const buttons: List<(tui.Key, Button)> = [
 
 // This runs again after every key or timer, so the state may change only inside a handler.
 pub fn show(edit state: App) {
+  if ui.is_pressed(:char('q')) { ui.quit() }
+  ui.with_size((columns, rows) => {
+    if columns >= page.width and rows >= page.height {
+      play(edit state)
+    } else {
+      ui.text(
+        "The river needs {page.width} columns and {page.height} rows, and waits until it has them. Press q to quit."
+      )
+    }
+  })
+}
+
+fn play(edit state: App) {
   for (key, button) in buttons {
     if ui.is_pressed(key) { state.press(button) }
   }
 
-  if ui.is_pressed(:char('q')) { ui.quit() }
   if state.tick_period() is some(period) and ui.every("tick", period) { state.tick() }
-  ui.canvas((edit frame) => frame.put_frame(0, 0, page_for(state).frame))
+  ui.canvas((edit frame) => page_for(state).center_on(edit frame))
 }
 
 fn page_for(state: App) -> Page {

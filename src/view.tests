@@ -163,3 +163,21 @@ test "every screen can be drawn, whatever is pressed and when" (
     expect page_for(state).frame.text().contains("q quit")
   }
 }
+
+test "the river waits while the terminal is too small, and is centered in a large one" {
+  var sitting = Sitting.feeding()
+  sitting.wait(2)
+  sitting.session.resize(each((79, 24), (80, 23)))
+  expect sitting.shows("needs 80 columns and 24 rows")
+  sitting.wait(10)
+  sitting.session.resize((100, 30))
+  expect sitting.shows(" 2 of 120")
+  expect sitting.frame().text().lines()[3].starts_with("{" ".repeat(11)}LAST CLAM OPEN")
+}
+
+test "q quits however small the terminal is" {
+  var sitting = Sitting.new()
+  sitting.session.resize(each((0, 0), (1, 1), (80, 24)))
+  sitting.press("q")
+  expect sitting.session.has_quit()
+}
