@@ -1,4 +1,4 @@
-import ./river { Spot }
+import ./playing { foresees_foul_water }
 
 // Plays a game to its end, and asks `wants_shut` before each tick.
 fn play(seed: u64, wants_shut: fn(Tide) -> Bool) -> Game {
@@ -10,14 +10,6 @@ fn play(seed: u64, wants_shut: fn(Tide) -> Bool) -> Game {
   }
 
   game
-}
-
-// Cheats, by looking at the water.
-fn foresees_foul_water(tide: Tide) -> Bool {
-  home = tide.now.home
-  [1, 2, 3, 4, 5].any(
-    ahead => tide.now.river.at(Spot { ..home, column: home.column - ahead }) is :foul
-  )
 }
 
 // Shuts whenever a clam in the player's own lane is shut.

@@ -36,3 +36,11 @@ test "it says so if there's no terminal" {
   Terminal.attached = false
   expect main() == 1 and Log.lines.any(line => line.contains("can't use the terminal"))
 }
+
+test "--seed chooses the river" with Env = FakeEnv { vars: Map(), arguments: ["--seed", "4242"] } {
+  run_as_written()
+  Stdin.after(1s, "\r\r ")
+  Stdin.after(60s, "\r\r")
+  Stdin.after(61s, "q")
+  expect main() == 0 and Stdout.out.contains("4242")
+}

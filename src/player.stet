@@ -33,6 +33,10 @@ pub fn Player.make(edit self, move: Move) {
     @shell is not :open and ticks_from_shut(@shell) == ticks_from_shut(old @shell)
   }
 
+  claim if move is :open {
+    @shell == if (old @shell) is :shut { Shell.open } else { old @shell }
+  }
+
   match move {
     :close => if @shell is :open { @shell = :closing(closing_ticks) }
     :open => if @shell is :shut { @shell = :open }

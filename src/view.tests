@@ -1,5 +1,6 @@
 import ./bed
 import ./false_alarms
+import ./playing { foresees_foul_water }
 
 // Plays the game by its keys, with no terminal.
 type Sitting { state: App, session: ui.Session }
@@ -180,4 +181,18 @@ test "q quits however small the terminal is" {
   sitting.session.resize(each((0, 0), (1, 1), (80, 24)))
   sitting.press("q")
   expect sitting.session.has_quit()
+}
+
+test "a whole game can be won from the keyboard" {
+  var sitting = Sitting.feeding()
+  while sitting.state.screen is not :game_over(_) {
+    if sitting.state.screen is :feeding {
+      sitting.press(if foresees_foul_water(sitting.state.game.tide) { down } else { up })
+      sitting.wait(1)
+    } else {
+      sitting.press("\r")
+    }
+  }
+
+  expect sitting.shows("Storm tide, 5 of 5") and sitting.shows("You are the last clam open!")
 }
