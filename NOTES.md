@@ -10,6 +10,18 @@
 2. **Every tick that I'm open feeds me or harms me,** by the water in my own cell. Nothing gets in while I'm shut.
 3. **Closing takes a moment,** and always the same one, whatever keys I press.
 4. **The other clams don't cheat.** They react only to the water touching them and to neighbors that they can see.
-5. **Their shells are my only warning.** Nothing else on the screen gives the water away during a tide.
+5. **Their shells are my only warning.** Nothing else on the screen gives the water away during a tide, until I swallow it.
 6. **The replay tells the truth.** It shows the water that was there, and blames each false alarm on the clam that started it.
 7. **Every tide can be survived,** but not by staying shut, and no game is won by staying open.
+
+## Other rules
+- A tick is 0.2 seconds, and a tide is 250 ticks. The replay runs at double speed.
+- The tides need 120, 135, 145, 155 and 160 food, and bring more and more patches. Extra food counts for the score, but not toward the next tide.
+- Health starts at 40, falls by one for each harm, and never recovers. At 0 the tide stops at once, and it still has a replay.
+- A shut shell opens at once. A move that's made while the shell is closing is ignored, so a double tap can't reopen it.
+- The bed has 7 reliable clams, 7 jumpy ones and 10 copycats, and stays the same all game. The first clam in a lane is never a copycat.
+- The player is downstream of them all, in a different lane each tide.
+- A clam sees up to nine columns upstream, in its own lane and the two beside it, so none can see the player. A copycat takes three ticks to notice a shut neighbor, and ignores its own water.
+- An alarm is false if its starter's water wasn't foul as it snapped, even if foul water comes later. A copycat that notices two alarms at once carries the one from the neighbor that's first in the alphabet.
+- A clam that has started a false alarm is marked `!` in later tides. All temperaments are shown when the game ends.
+- While the terminal is too small, the game waits, and only quitting works.
