@@ -12,3 +12,6 @@ test "a bed has every temperament, and no lane is led by a copycat" (seed: u64) 
 test "no two clams have the same initial" {
   expect Set.of(List.filled_by(clam.count, id => "{initial(id)}")).size == clam.count
 }
+
+// A copycat follows the first neighbor in the bed that it notices.
+test "the bed is in the order of the alphabet" { expect names.is_sorted() }

@@ -66,6 +66,16 @@ spec fn notices(clam: Clam, neighbor: Clam, now: Tick) -> Bool {
   clam.can_see(neighbor.spot) and neighbor.pose is :shut(closure) and closure.since + 3 <= now
 }
 
+// Of the neighbors that this clam notices, the first carries this alarm.
+spec fn is_first_noticed(alarm: Alarm, clam: Clam, neighbors: [Clam], now: Tick) -> Bool {
+  any index, neighbor in neighbors {
+    notices(clam, neighbor, now)
+      and neighbor.pose is :shut(seen)
+      and seen.alarm == alarm
+      and every earlier in 0..index { not notices(clam, neighbors[earlier], now) }
+  }
+}
+
 spec fn has_reason_to_shut(clam: Clam, water: Water, neighbors: [Clam], now: Tick) -> Bool {
   match clam.temperament {
     :reliable => water is :foul
@@ -90,9 +100,7 @@ pub fn Clam.next_pose(self, water: Water, neighbors: [Clam], now: Tick) -> Pose 
     if @pose is :shut(earlier) {
       closure.alarm == earlier.alarm and closure.since == earlier.since
     } else if @temperament is :copycat {
-      closure.since == now and any neighbor in neighbors {
-        @can_see(neighbor.spot) and neighbor.pose is :shut(seen) and seen.alarm == closure.alarm
-      }
+      closure.since == now and is_first_noticed(closure.alarm, self, neighbors, now)
     } else {
       closure.since == now and closure.alarm == Alarm { starter: @id, tick: now, water }
     }

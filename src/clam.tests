@@ -34,6 +34,38 @@ test "a copycat passes on the alarm that it saw, even when its own water is foul
     == :shut(Closure { alarm: grit_alarm, since: 13, last_fright: 13 })
 }
 
+// A neighbor in sight of `here`, which started its own alarm at this tick.
+fn starter(id: ClamId, column: Int, tick: Tick, water: Water) -> Clam {
+  closure = Closure { alarm: Alarm { starter: id, tick, water }, since: tick, last_fright: 12 }
+  Clam { id, spot: Spot { column, lane: 3 }, temperament: :jumpy, pose: :shut(closure) }
+}
+
+// Whose alarm a copycat carries at tick 13.
+fn blamed(neighbors: [Clam], pose: Pose = :open) -> ClamId? {
+  copycat = Clam { id: 9, spot: here, temperament: :copycat, pose }
+  if copycat.next_pose(:clean, neighbors, 13) is :shut(closure) {
+    closure.alarm.starter
+  } else {
+    none
+  }
+}
+
+test "a copycat doesn't carry the alarm of a neighbor that it hasn't noticed yet" {
+  expect blamed([starter(2, 12, each(11, 12), :gritty), starter(3, 19, 10, :gritty)]) == 3
+}
+
+test "of two alarms noticed at once, the first neighbor's wins, not the nearer, older or truer" {
+  (first_column, second_column) = each((12, 19), (19, 12))
+  first = starter(2, first_column, each(9, 10), each(Water.gritty, Water.foul))
+  second = starter(3, second_column, each(9, 10), each(Water.gritty, Water.foul))
+  expect blamed([first, second]) == 2
+}
+
+test "a copycat that another alarm keeps shut still carries the one that shut it" {
+  pose = Pose.shut(Closure { alarm: grit_alarm, since: 10, last_fright: 10 })
+  expect blamed([starter(2, 12, 10, :foul)], pose) == grit_alarm.starter
+}
+
 test "a clam opens three ticks after its last fright" {
   expect shut_neighbor(5, 5).next_pose(:clean, [], 14) is :shut(_)
   expect shut_neighbor(5, 5).next_pose(:clean, [], 15) is :open
