@@ -1,6 +1,9 @@
 // Which screen the player is on, and what they can do there. Nothing here knows about the terminal.
 import ./game { Ending, Game }
+import ./player { Move, Shell }
 import ./replay { Replay }
+import ./scene
+import ./tide
 
 pub type Screen = title | waiting | feeding | results(Replay) | replay(Replay) | game_over(Ending)
 
@@ -15,7 +18,26 @@ const seek_ticks = 5
 
 pub fn App.new(seed: u64) -> App { App { game: Game.new(seed), screen: :title } }
 
+// The keys that README.md lists for the shell.
+spec fn move_for(button: Button, shell: Shell) -> Move? {
+  match (button, shell) {
+    (:up, _) | (:space, :shut) => :open
+    (:down, _) | (:space, _) => :close
+    else => none
+  }
+}
+
 pub fn App.press(edit self, button: Button) {
+  // A key moves the shell, begins a tide once the last has ended, or leaves the game alone.
+  claim if (old @screen) is :feeding
+      and move_for(button, old @game.tide.now.player.shell) is some(move) {
+    tide.has_made(old @game.tide, move, @game.tide)
+  } else if (old @screen) is :replay(_) | :game_over(_) and @screen is :waiting {
+    scene.is_opening(@game.tide.now) and @game.tide.now.player.shell is :open
+  } else {
+    identical(@game, old @game)
+  }
+
   match @screen {
     :title => if button is :enter | :space { @screen = :waiting }
     :waiting => if button is :enter | :space | :pause { @screen = :feeding }
@@ -69,6 +91,12 @@ pub fn App.tick_period(self) -> Duration? {
 }
 
 pub fn App.tick(edit self) {
+  claim if (old @screen) is :feeding {
+    tide.has_stepped(old @game.tide, @game.tide)
+  } else {
+    identical(@game, old @game)
+  }
+
   if edit @screen is :replay(playback) { return playback.seek(1) }
   if @screen is :feeding {
     @game.step()

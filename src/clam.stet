@@ -84,27 +84,45 @@ spec fn has_reason_to_shut(clam: Clam, water: Water, neighbors: [Clam], now: Tic
   }
 }
 
+// In its `next` pose, a clam is shut exactly when it has a reason to be, or had one a moment ago.
+pub spec fn has_reacted(
+  clam: Clam,
+  water: Water,
+  neighbors: [Clam],
+  now: Tick,
+  next: Pose,
+) -> Bool {
+  if has_reason_to_shut(clam, water, neighbors, now) {
+    next is :shut(closure) and closure.last_fright == now
+  } else if clam.pose is :shut(closure) and now < closure.last_fright + 3 {
+    next == clam.pose
+  } else {
+    next is :open
+  }
+}
+
+// Nobody is blamed for another clam's alarm.
+pub spec fn blames_fairly(
+  clam: Clam,
+  water: Water,
+  neighbors: [Clam],
+  now: Tick,
+  next: Pose,
+) -> Bool {
+  :shut(closure) = next else return true
+  if clam.pose is :shut(earlier) {
+    closure.alarm == earlier.alarm and closure.since == earlier.since
+  } else if clam.temperament is :copycat {
+    closure.since == now and is_first_noticed(closure.alarm, clam, neighbors, now)
+  } else {
+    closure.since == now and closure.alarm == Alarm { starter: clam.id, tick: now, water }
+  }
+}
+
 // `water` is what touches the clam now, and `neighbors` are as they were a tick ago.
 pub fn Clam.next_pose(self, water: Water, neighbors: [Clam], now: Tick) -> Pose {
-  // It's shut exactly when it has a reason to be, or had one a moment ago.
-  claim if has_reason_to_shut(self, water, neighbors, now) {
-    result is :shut(closure) and closure.last_fright == now
-  } else if @pose is :shut(closure) and now < closure.last_fright + 3 {
-    result == @pose
-  } else {
-    result is :open
-  }
-
-  // Nobody is blamed for another clam's alarm.
-  claim if result is :shut(closure) {
-    if @pose is :shut(earlier) {
-      closure.alarm == earlier.alarm and closure.since == earlier.since
-    } else if @temperament is :copycat {
-      closure.since == now and is_first_noticed(closure.alarm, self, neighbors, now)
-    } else {
-      closure.since == now and closure.alarm == Alarm { starter: @id, tick: now, water }
-    }
-  }
+  claim has_reacted(self, water, neighbors, now, result)
+  claim blames_fairly(self, water, neighbors, now, result)
 
   match (@pose, @fright(water, neighbors, now)) {
     (:open, none) => :open

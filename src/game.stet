@@ -54,9 +54,17 @@ pub fn Game.ending(self) -> Ending? {
   }
 }
 
-pub fn Game.make(edit self, move: Move) { @tide.make(move) }
+pub fn Game.make(edit self, move: Move) {
+  claim tide.has_made(old @tide, move, @tide)
 
-pub fn Game.step(edit self) { @tide.step() }
+  @tide.make(move)
+}
+
+pub fn Game.step(edit self) {
+  claim tide.has_stepped(old @tide, @tide)
+
+  @tide.step()
+}
 
 pub fn Game.begin_next_tide(edit self) {
   require @tide.outcome() == :fed and @ending() is none

@@ -17,7 +17,7 @@ pub type Move = close | open
 pub fn Player.new() -> Player { Player {} }
 
 // How many more ticks of water get in, at the least, before this shell is shut.
-spec fn ticks_from_shut(shell: Shell) -> Int {
+pub spec fn ticks_from_shut(shell: Shell) -> Int {
   match shell {
     :open => 4
     :closing(left) => left
@@ -25,17 +25,19 @@ spec fn ticks_from_shut(shell: Shell) -> Int {
   }
 }
 
-// A shell that has begun to close can't be hurried or stopped.
-pub fn Player.make(edit self, move: Move) {
-  claim @food == old @food and @harm == old @harm
-  claim ticks_from_shut(@shell) >= ticks_from_shut(old @shell)
-  claim if move is :close {
-    @shell is not :open and ticks_from_shut(@shell) == ticks_from_shut(old @shell)
+// What a move does. A shell that has begun to close can't be hurried or stopped.
+pub spec fn has_made(before: Player, move: Move, after: Player) -> Bool {
+  if after.food != before.food or after.harm != before.harm { return false }
+  match move {
+    :close =>
+      after.shell is not :open and ticks_from_shut(after.shell) == ticks_from_shut(before.shell)
+    :open => after.shell == if before.shell is :shut { Shell.open } else { before.shell }
   }
+}
 
-  claim if move is :open {
-    @shell == if (old @shell) is :shut { Shell.open } else { old @shell }
-  }
+pub fn Player.make(edit self, move: Move) {
+  claim has_made(old self, move, self)
+  claim ticks_from_shut(@shell) >= ticks_from_shut(old @shell)
 
   match move {
     :close => if @shell is :open { @shell = :closing(closing_ticks) }
@@ -51,13 +53,18 @@ pub spec fn has_fed(before: Player, water: Water, after: Player) -> Bool {
   if water is :foul { food == 0 and harm == 1 } else { food == 1 and harm == 0 }
 }
 
+// What one tick does to the shell.
+pub spec fn has_kept_closing(before: Player, after: Player) -> Bool {
+  if before.shell is :closing(_) {
+    ticks_from_shut(after.shell) == ticks_from_shut(before.shell) - 1
+  } else {
+    after.shell == before.shell
+  }
+}
+
 pub fn Player.spend_tick(edit self, water: Water) {
   claim has_fed(old self, water, self)
-  claim if (old @shell) is :closing(_) {
-    ticks_from_shut(@shell) == ticks_from_shut(old @shell) - 1
-  } else {
-    @shell == old @shell
-  }
+  claim has_kept_closing(old self, self)
 
   if @shell is :shut { return }
   match water {

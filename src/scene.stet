@@ -14,8 +14,16 @@ pub type Scene {
   pub readonly player: Player,
 }
 
+// A tide opens on a clean river, with nothing swallowed yet.
+pub spec fn is_opening(scene: Scene) -> Bool {
+  scene.tick == 0
+    and scene.player.food == 0
+    and scene.player.harm == 0
+    and every spot: Spot { scene.river.at(spot) == :clean }
+}
+
 pub fn Scene.new(take clams: List<Clam>, home_lane: Lane) -> Scene {
-  claim every spot: Spot { result.river.at(spot) == :clean }
+  claim is_opening(result)
 
   home = Spot { column: home_column, lane: home_lane }
   Scene { tick: 0, river: River.new(), clams, home, player: Player.new() }
@@ -23,17 +31,43 @@ pub fn Scene.new(take clams: List<Clam>, home_lane: Lane) -> Scene {
 
 pub fn Scene.home_water(self) -> Water { @river.at(@home) }
 
-pub fn Scene.make(edit self, move: Move) { @player.make(move) }
+// The move has changed the player's shell, and nothing else.
+pub spec fn has_made(before: Scene, move: Move, after: Scene) -> Bool {
+  player.has_made(before.player, move, after.player)
+    and identical(after, Scene { ..before, player: after.player })
+}
+
+pub fn Scene.make(edit self, move: Move) {
+  claim has_made(old self, move, self)
+
+  @player.make(move)
+}
+
+// Each clam has stayed as and where it was, and has met only its own water and its neighbors.
+spec fn has_bed_reacted(before: Scene, after: Scene) -> Bool {
+  after.clams.size == before.clams.size and every index, one in before.clams {
+    pose = after.clams[index].pose
+    water = after.river.at(one.spot)
+    after.clams[index] == Clam { ..one, pose }
+      and clam.has_reacted(one, water, before.clams, after.tick, pose)
+      and clam.blames_fairly(one, water, before.clams, after.tick, pose)
+  }
+}
+
+// The water, the neighbors and the score in `after` are one tick on from `before`, by the rules.
+pub spec fn follows(before: Scene, entering: Strip, after: Scene) -> Bool {
+  after.tick == before.tick + 1
+    and after.home == before.home
+    and river.has_drifted(before.river, after.river)
+    and has_bed_reacted(before, after)
+    and player.has_fed(before.player, after.river.at(after.home), after.player)
+    and every lane: Lane { after.river.at(Spot { column: 0, lane }) == entering[lane] }
+}
 
 // The water moves first, and then every clam meets what has reached it.
 pub fn Scene.step(edit self, entering: Strip) {
-  claim @tick == old @tick + 1 and @home == old @home
-  claim river.has_drifted(old @river, @river)
-  claim player.has_fed(old @player, @river.at(@home), @player)
-  claim @clams.size == (old @clams).size
-  claim every index, one in old @clams {
-    @clams[index] == Clam { ..one, pose: one.next_pose(@river.at(one.spot), old @clams, @tick) }
-  }
+  claim follows(old self, entering, self)
+  claim player.has_kept_closing(old @player, @player)
 
   // Harm never comes out of nowhere: a tick before, that foul water was just upstream.
   claim if @player.harm != old @player.harm and @home.column > 0 {

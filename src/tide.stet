@@ -22,6 +22,8 @@ pub type Tide {
 pub type Outcome = fed | starved | poisoned
 
 pub fn Tide.new(edit rng: Rng, level: Level, clams: [Clam], home: Lane, health: Size) -> Tide {
+  claim scene.is_opening(result.now) and result.health() == health
+
   Tide {
     level,
     now: Scene.new(copy clams, home),
@@ -65,10 +67,34 @@ pub fn Tide.missed_food(self) -> Size {
   missed
 }
 
-pub fn Tide.make(edit self, move: Move) { @now.make(move) }
+pub spec fn has_made(before: Tide, move: Move, after: Tide) -> Bool {
+  scene.has_made(before.now, move, after.now)
+    and has_same_plan(before, after)
+    and identical(after.past, before.past)
+}
+
+// One tick has been played by the rules, with the water that was planned for it.
+pub spec fn has_stepped(before: Tide, after: Tide) -> Bool {
+  before.inflow.get(before.now.tick) is some(entering)
+    and scene.follows(before.now, entering, after.now)
+    and player.has_kept_closing(before.now.player, after.now.player)
+    and has_same_plan(before, after)
+}
+
+spec fn has_same_plan(a: Tide, b: Tide) -> Bool {
+  a.level == b.level and a.starting_health == b.starting_health and a.inflow == b.inflow
+}
+
+pub fn Tide.make(edit self, move: Move) {
+  claim has_made(old self, move, self)
+
+  @now.make(move)
+}
 
 pub fn Tide.step(edit self) {
   require @outcome() is none
+
+  claim has_stepped(old self, self)
 
   // The record keeps the scene that was just played, and nothing in it is rewritten.
   claim @now.tick == old @now.tick + 1

@@ -73,6 +73,31 @@ test "the shell closes slowly and opens at once, by Space or the arrows" {
   expect sitting.shows("Open and feeding") and sitting.shows(" 5 of 120")
 }
 
+test "no key hurries a closing shell or holds back the clock" {
+  keys = each(" ", up, down, left, right, "\r", "x", "{up}{down}  ")
+  var sitting = Sitting.feeding()
+  sitting.press(down)
+  for _ in 0..8 {
+    expect sitting.shows("Closing")
+    sitting.press(keys)
+    sitting.session.advance(100ms)
+  }
+
+  expect sitting.shows("Shut tight") and sitting.shows(" 4 of 120")
+  expect sitting.state.game.tide.now.tick == 4
+}
+
+test "a shell doesn't go on closing while the game is paused" {
+  var sitting = Sitting.feeding()
+  sitting.press("{down}p")
+  sitting.wait(10)
+  sitting.press(each("p", " ", "\r"))
+  sitting.wait(3)
+  expect sitting.shows("Closing")
+  sitting.wait(1)
+  expect sitting.shows("Shut tight") and sitting.shows(" 4 of 120")
+}
+
 test "p stops the river" {
   var sitting = Sitting.feeding()
   sitting.wait(2)
