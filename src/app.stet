@@ -3,11 +3,22 @@ import ./game { Ending, Game }
 import ./player { Move, Shell }
 import ./replay { Replay }
 import ./scene
-import ./tide
+import ./tide { Tide }
 
 pub type Screen = title | waiting | feeding | results(Replay) | replay(Replay) | game_over(Ending)
 
 pub type App { pub readonly game: Game, pub readonly screen: Screen }
+  claim suits(@screen, @game.tide)
+
+// Only a running tide is played. Only a finished one is revealed, and by its own replay.
+spec fn suits(screen: Screen, current: Tide) -> Bool {
+  match screen {
+    :title | :waiting | :feeding => current.outcome() is none
+    :results(playback) | :replay(playback) =>
+      current.outcome() is not none and playback.last_tick == current.now.tick
+    :game_over(_) => current.outcome() is not none
+  }
+}
 
 // What each of these means depends on the screen.
 pub type Button = space | enter | up | down | left | right | pause
@@ -51,6 +62,8 @@ pub fn App.press(edit self, button: Button) {
 }
 
 fn App.press_while_feeding(edit self, button: Button) {
+  proved require @screen is :feeding
+
   match button {
     :space => @game.make(if @game.tide.now.player.shell is :shut { :open } else { :close })
     :down => @game.make(:close)

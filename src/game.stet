@@ -61,6 +61,7 @@ pub fn Game.make(edit self, move: Move) {
 }
 
 pub fn Game.step(edit self) {
+  proved require @tide.outcome() is none
   claim tide.has_stepped(old @tide, @tide)
 
   @tide.step()

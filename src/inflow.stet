@@ -23,6 +23,8 @@ fn Band.covers(self, lane: Lane) -> Bool { @first <= lane <= @last }
 // Returns the strip that enters at each tick. Each patch starts somewhere in a time slot of its
 // own, so none hides another.
 pub fn plan(edit rng: Rng, level: Level, clams: [Clam], home: Lane) -> List<Strip> {
+  claim result.size == tide_ticks
+
   var kinds = List.filled(level.hits, PatchKind.hit)
   kinds.grow_by(level.misses, :miss)
   kinds.grow_by(level.grit, :grit)

@@ -18,11 +18,32 @@ pub type Tide {
 }
   claim @past.size == @now.tick
   claim @now.player.harm <= @starting_health
+  claim is_true_record(@past, @now, @inflow)
+
+// From a clean river on, each scene has come from the one before it.
+spec fn is_true_record(past: [Frozen<Scene>], now: Scene, planned: [Strip]) -> Bool {
+  if past.size == 0 { return scene.is_opening(now) }
+  last = past.size - 1
+  last < planned.size
+    and scene.is_opening(past[0].value)
+    and leads_to(past[last].value, planned[last], now)
+    and every tick in 0..last {
+      leads_to(past[tick].value, planned[tick], past[tick + 1].value)
+    }
+}
+
+// A scene is recorded after the moves of its tick. Whatever they were, none has hurried the shell.
+spec fn leads_to(before: Scene, entering: Strip, after: Scene) -> Bool {
+  scene.follows(before, entering, after)
+    and player.ticks_from_shut(after.player.shell)
+      >= player.ticks_from_shut(before.player.shell) - 1
+}
 
 pub type Outcome = fed | starved | poisoned
 
 pub fn Tide.new(edit rng: Rng, level: Level, clams: [Clam], home: Lane, health: Size) -> Tide {
   claim scene.is_opening(result.now) and result.health() == health
+  claim result.ticks_left() == 250
 
   Tide {
     level,
@@ -93,6 +114,7 @@ pub fn Tide.make(edit self, move: Move) {
 
 pub fn Tide.step(edit self) {
   require @outcome() is none
+  proved require @outcome() is none
 
   claim has_stepped(old self, self)
 
