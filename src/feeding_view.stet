@@ -1,31 +1,31 @@
 // The screen during a tide, and while it waits to begin or resume.
 import ./app
-import ./game { Game }
+import ./game
 import ./inflow
 import ./page { Page, panel_row }
 import ./palette
 import ./river_view
+import ./senses { Senses }
 import ./sighting { Sighting }
 
-pub fn feeding(state: Game) -> Page {
-  tide = state.tide
-  var sheet = river_and_meters(state)
-  if tide.was_harmed_at(tide.now.tick) {
+pub fn feeding(felt: Senses) -> Page {
+  var sheet = river_and_meters(felt)
+  if felt.is_hurting {
     sheet.put_centered(panel_row, "FOUL WATER! It burns!", palette.bold(palette.harm))
   } else {
-    sheet.put_centered(panel_row, status(Sighting.new(tide.now)), palette.ink(palette.you))
+    sheet.put_centered(panel_row, status(felt.sighting), palette.ink(palette.you))
   }
 
-  action = if tide.now.player.shell is :shut { "open " } else { "close" }
+  action = if felt.sighting.shell is :shut { "open " } else { "close" }
   sheet.put_keys([("Space", action), ("p", "pause"), ("q", "quit")])
   sheet
 }
 
-pub fn waiting(state: Game) -> Page {
-  var sheet = river_and_meters(state)
-  (message, action) = if state.tide.now.tick > 0 {
+pub fn waiting(felt: Senses) -> Page {
+  var sheet = river_and_meters(felt)
+  (message, action) = if felt.sighting.tick > 0 {
     ("Paused.", "resume")
-  } else if state.known_jumpy.is_empty() {
+  } else if felt.known_jumpy.is_empty() {
     ("The water in the lighter lane is coming to you. Watch who shuts in it.", "begin")
   } else {
     ("You've washed into a new lane. Clams marked ! have cried wolf before.", "begin")
@@ -46,23 +46,21 @@ fn status(seen: Sighting) -> Str {
   }
 }
 
-fn river_and_meters(state: Game) -> Page {
-  tide = state.tide
+fn river_and_meters(felt: Senses) -> Page {
   var sheet = Page.new()
-  sheet.put_header(tide.level.heading(), "current → → →")
-  is_hurting = tide.was_harmed_at(tide.now.tick)
-  sheet.put_river(river_view.murky(Sighting.new(tide.now), state.known_jumpy, is_hurting))
+  sheet.put_header(felt.level.heading(), "current → → →")
+  sheet.put_river(river_view.murky(felt.sighting, felt.known_jumpy, felt.is_hurting))
 
-  food = tide.now.player.food
-  needed = tide.level.food_needed
+  food = felt.food
+  needed = felt.level.food_needed
   food_note = if food < needed { "{food} of {needed} needed" } else { "{food}, and that's enough" }
   sheet.put_meter(panel_row + 2, "Food", food, needed, palette.food, food_note)
 
-  health = tide.health()
+  health = felt.health
   health_note = "{health} of {game.full_health}"
   sheet.put_meter(panel_row + 3, "Health", health, game.full_health, palette.harm, health_note)
 
-  left = tide.ticks_left()
+  left = felt.ticks_left
   time_note = "{(app.tick_time * left).ms().ceil_div(1000)}s left"
   sheet.put_meter(panel_row + 4, "Tide", left, inflow.tide_ticks, palette.silt, time_note)
   sheet

@@ -33,15 +33,21 @@ spec fn shut_since(pose: Pose) -> Int? {
   if pose is :shut(closure) { closure.since } else { none }
 }
 
+pub spec fn has_same_shells(a: Scene, b: Scene) -> Bool {
+  a.tick == b.tick
+    and a.home == b.home
+    and a.player.shell == b.player.shell
+    and a.clams.size == b.clams.size
+    and every index, one in a.clams {
+      one.id == b.clams[index].id
+        and one.spot == b.clams[index].spot
+        and shut_since(one.pose) == shut_since(b.clams[index].pose)
+    }
+}
+
 // Two scenes look alike if the shells do, whatever the water, the temperaments and the alarms.
 pub proof fn only_shells_show(a: Scene, b: Scene) {
-  require a.tick == b.tick and a.home == b.home and a.player.shell == b.player.shell
-  require a.clams.size == b.clams.size
-  require every index, one in a.clams {
-    one.id == b.clams[index].id
-      and one.spot == b.clams[index].spot
-      and shut_since(one.pose) == shut_since(b.clams[index].pose)
-  }
+  require has_same_shells(a, b)
 
   claim Sighting.new(a) == Sighting.new(b)
 }

@@ -16,6 +16,7 @@ pub type Tide {
   // The screen copies the game at every event, so the scenes are shared.
   past: List<Frozen<Scene>> = [],
 }
+  claim @inflow.size == inflow.tide_ticks
   claim @past.size == @now.tick
   claim @now.player.harm <= @starting_health
   claim is_true_record(@past, @now, @inflow)
@@ -43,7 +44,6 @@ pub type Outcome = fed | starved | poisoned
 
 pub fn Tide.new(edit rng: Rng, level: Level, clams: [Clam], home: Lane, health: Size) -> Tide {
   claim scene.is_opening(result.now) and result.health() == health
-  claim result.ticks_left() == 250
 
   Tide {
     level,
@@ -53,7 +53,12 @@ pub fn Tide.new(edit rng: Rng, level: Level, clams: [Clam], home: Lane, health: 
   }
 }
 
-pub fn Tide.health(self) -> Size { @starting_health - @now.player.harm }
+pub fn Tide.health(self) -> Size {
+  // Only harm that's been swallowed counts, so the meter can't give a warning.
+  claim result + @now.player.harm == @starting_health
+
+  @starting_health - @now.player.harm
+}
 
 pub fn Tide.ticks_left(self) -> Int { @inflow.size - @now.tick }
 
@@ -70,11 +75,20 @@ pub fn Tide.scene_at(self, tick: Tick) -> read Scene {
   if tick == @now.tick { @now } else { @past[tick].value }
 }
 
+// The shell wasn't shut as the water of this tick arrived.
+pub spec fn Tide.has_swallowed_at(self, tick: Tick) -> Bool {
+  1 <= tick <= @now.tick and @scene_at(tick - 1).player.shell is not :shut
+}
+
 pub fn Tide.was_fed_at(self, tick: Tick) -> Bool {
+  claim result == (@has_swallowed_at(tick) and @scene_at(tick).home_water() is not :foul)
+
   tick > 0 and @scene_at(tick).player.food > @scene_at(tick - 1).player.food
 }
 
 pub fn Tide.was_harmed_at(self, tick: Tick) -> Bool {
+  claim result == (@has_swallowed_at(tick) and @scene_at(tick).home_water() is :foul)
+
   tick > 0 and @scene_at(tick).player.harm > @scene_at(tick - 1).player.harm
 }
 

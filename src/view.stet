@@ -6,6 +6,7 @@ import ./feeding_view
 import ./page { Page }
 import ./replay_view
 import ./results_view
+import ./senses { Senses }
 import ./title_view
 
 const buttons: List<(tui.Key, Button)> = [
@@ -44,10 +45,22 @@ fn play(edit state: App) {
 fn page_for(state: App) -> Page {
   match state.screen {
     :title => title_view.show()
-    :waiting => feeding_view.waiting(state.game)
-    :feeding => feeding_view.feeding(state.game)
+    :waiting => feeding_view.waiting(Senses.new(state.game))
+    :feeding => feeding_view.feeding(Senses.new(state.game))
     :results(playback) => results_view.tide_results(state.game.tide, playback.alarms)
     :replay(playback) => replay_view.show(state.game.tide, playback)
     :game_over(ending) => results_view.game_results(state.game, ending)
   }
+}
+
+// Until a tide ends, the water can't change a character or a color of the page, except by shutting
+// a shell or by being swallowed.
+pub proof fn hides_the_water(a: App, b: App) {
+  require a.screen == b.screen and a.game.tide.outcome() is none
+  require senses.are_alike(a.game, b.game)
+
+  claim if page_for(a) returns one and page_for(b) returns other { identical(one, other) }
+
+  senses.nothing_else_is_sensed(a.game, b.game)
+  prove a.screen is :title | :waiting | :feeding
 }

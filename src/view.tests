@@ -1,5 +1,6 @@
 import ./bed
 import ./false_alarms
+import ./palette
 import ./playing { foresees_foul_water }
 
 // Plays the game by its keys, with no terminal.
@@ -116,6 +117,29 @@ test "foul water is felt only through an open shell" {
   while sitting.state.game.tide.now.home_water() is not :foul { sitting.wait(1) }
   expect sitting.shows("FOUL WATER") == is_open
   expect sitting.shows(if is_open { "39 of 40" } else { "40 of 40" })
+}
+
+// `hides_the_water` stops at the page, so this checks that nothing is added on the way out.
+test "all through a tide, paused or not, the terminal shows the page and none of the water's colors" {
+  water_colors = [palette.foul, palette.foul_depths, palette.grit, palette.grit_depths]
+  var sitting = Sitting.feeding()
+  sitting.press(each(up, down))
+  while sitting.state.screen is :feeding {
+    for _ in ["pause", "resume"] {
+      sitting.session.send_keys("p")
+      rows = sitting.frame().runs()
+      expect rows == page_for(sitting.state).frame.runs()
+      for row in rows {
+        expect not row.any(
+          run => water_colors.has(run.style.color) or water_colors.has(run.style.background)
+        )
+      }
+    }
+
+    sitting.wait(1)
+  }
+
+  expect sitting.state.game.tide.now.tick == 250
 }
 
 test "the replay runs at double speed, and can be paused and wound" {

@@ -1,0 +1,47 @@
+// All that the player may know while a tide runs or waits. Its screens are drawn from this alone.
+import ./clam { ClamId }
+import ./game { Game }
+import ./level { Level }
+import ./sighting { Sighting }
+
+pub data Senses {
+  sighting: Sighting,
+  known_jumpy: List<ClamId>,
+  level: Level,
+  ticks_left: Int,
+  food: Size,
+  health: Size,
+  is_hurting: Bool,
+}
+
+pub fn Senses.new(state: Game) -> Senses {
+  tide = state.tide
+  Senses {
+    sighting: Sighting.new(tide.now),
+    known_jumpy: state.known_jumpy,
+    level: tide.level,
+    ticks_left: tide.ticks_left(),
+    food: tide.now.player.food,
+    health: tide.health(),
+    is_hurting: tide.was_harmed_at(tide.now.tick),
+  }
+}
+
+// The games agree on the shells, on what earlier replays have shown and on what the player has
+// swallowed. Their seeds, temperaments and alarms may differ, and so may all of the other water.
+pub spec fn are_alike(a: Game, b: Game) -> Bool {
+  sighting.has_same_shells(a.tide.now, b.tide.now)
+    and a.known_jumpy == b.known_jumpy
+    and a.tide.level == b.tide.level
+    and a.tide.now.player.food == b.tide.now.player.food
+    and a.tide.health() == b.tide.health()
+    and a.tide.was_harmed_at(a.tide.now.tick) == b.tide.was_harmed_at(b.tide.now.tick)
+}
+
+pub proof fn nothing_else_is_sensed(a: Game, b: Game) {
+  require are_alike(a, b)
+
+  claim Senses.new(a) == Senses.new(b)
+
+  sighting.only_shells_show(a.tide.now, b.tide.now)
+}
