@@ -1,3 +1,4 @@
+import ./bed
 import ./level { Level }
 import ./playing { new_tide, played }
 import ./river { Lane }
@@ -36,6 +37,52 @@ test "each false alarm is found, and blamed on the clam that started it" (
       expect clams[id].temperament == :copycat
       expect earlier.any(other => clams[id].can_see(clams[other].spot))
     }
+  }
+}
+
+// Counts back to the tick at which this clam snapped, if it's shut at `tick`.
+fn snapped_at(tide: Tide, id: ClamId, tick: Tick) -> Tick? {
+  var last_open = tick
+  while tide.scene_at(last_open).clams[id].pose is :shut(_) { last_open -= 1 }
+  if last_open < tick { last_open + 1 } else { none }
+}
+
+// Follows a snap back to the one that began its wave, by NOTES.md's rules and the shells alone.
+fn origin(tide: Tide, id: ClamId, tick: Tick) -> (Tick, ClamId) {
+  one = tide.now.clams[id]
+  if one.temperament != :copycat { return (tick, id) }
+  for other in tide.now.clams.sorted_by(neighbor => bed.name(neighbor.id)) {
+    since = snapped_at(tide, other.id, tick - 1) else continue
+    if one.can_see(other.spot) and since + 3 <= tick { return origin(tide, other.id, since) }
+  }
+
+  panic("a copycat shut with nobody to copy")
+}
+
+// Each snap of a copycat, in order, with the snap that began its wave.
+fn copied_snaps(tide: Tide) -> List<(ClamId, (Tick, ClamId))> {
+  var snaps = List<(ClamId, (Tick, ClamId))>()
+  for tick in 1..=tide.now.tick {
+    for one in tide.now.clams {
+      if one.temperament == :copycat and snapped_at(tide, one.id, tick) == tick {
+        snaps.push((one.id, origin(tide, one.id, tick)))
+      }
+    }
+  }
+
+  snaps
+}
+
+test "a false alarm lists each copycat that it shut just once, even in a tide that's cut short" (
+  seed: u64,
+  level: Level,
+  home: Lane,
+) {
+  tide = played(new_tide(seed, level, home, health: each(5, 1000)), _ => false)
+  snaps = copied_snaps(tide)
+  for alarm in find(tide) {
+    wave = snaps.filter(((_, source)) => source == (alarm.tick, alarm.starter))
+    expect alarm.copycats == Set.of(wave.map(((id, _)) => id)).keys()
   }
 }
 
