@@ -1,14 +1,17 @@
 // Which screen the player is on, and what they can do there. Nothing here knows about the terminal.
+import ./false_alarms
 import ./game { Ending, Game }
 import ./player { Move, Shell }
 import ./replay { Replay }
-import ./scene
 import ./tide { Tide }
 
 pub type Screen = title | waiting | feeding | results(Replay) | replay(Replay) | game_over(Ending)
 
 pub type App { pub readonly game: Game, pub readonly screen: Screen }
   claim suits(@screen, @game.tide)
+  claim if @screen is :results(playback) | :replay(playback) {
+    playback.alarms == false_alarms.find(@game.tide)
+  }
 
 // Only a running tide is played. Only a finished one is revealed, and by its own replay.
 spec fn suits(screen: Screen, current: Tide) -> Bool {
@@ -44,7 +47,7 @@ pub fn App.press(edit self, button: Button) {
       and move_for(button, old @game.tide.now.player.shell) is some(move) {
     tide.has_made(old @game.tide, move, @game.tide)
   } else if (old @screen) is :replay(_) | :game_over(_) and @screen is :waiting {
-    scene.is_opening(@game.tide.now) and @game.tide.now.player.shell is :open
+    @game.tide.is_unplayed()
   } else {
     identical(@game, old @game)
   }

@@ -18,6 +18,8 @@ pub fn initial(id: ClamId) -> Str { names[id].first_bytes(1) }
 // The lanes hold three and four clams by turns, staggered like bricks. The first of each lane is
 // never a copycat, so no foul water can reach the player without passing a clam that reacts to it.
 pub fn settle(edit rng: Rng) -> List<Clam> {
+  claim clam.are_open(result)
+
   var leaders = shuffled_temperaments(edit rng, reliable: 3, jumpy: 4, copycats: 0)
   var others = shuffled_temperaments(edit rng, reliable: 4, jumpy: 3, copycats: 10)
   var clams = List<Clam>()

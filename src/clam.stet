@@ -27,6 +27,10 @@ pub const reaction_ticks = 3
 // How long after its last fright a clam opens.
 const calming_ticks = 3
 
+pub spec fn are_open(clams: [Clam]) -> Bool {
+  every one in clams { one.pose is :open }
+}
+
 pub fn Alarm.is_false(self) -> Bool { @water is not :foul }
 
 // Returns the false alarm that made this clam shut, if one did.

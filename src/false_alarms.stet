@@ -1,6 +1,7 @@
 // Reads a tide's record to find who started each false alarm, and who copied it.
 import ./clam { Alarm, Clam, ClamId, Tick }
-import ./tide { Tide }
+import ./river { Water }
+import ./tide { Tide, alarms_are_borne_out }
 
 pub data FalseAlarm { starter: ClamId, tick: Tick, copycats: List<ClamId> = [] }
 
@@ -30,8 +31,14 @@ spec fn is_collected(found: Map<Alarm, FalseAlarm>, one: Clam) -> Bool {
   }
 }
 
+spec fn is_fairly_blamed(entry: FalseAlarm, tide: Tide) -> Bool {
+  any water: Water {
+    water is not :foul and tide.bears_out(Alarm { starter: entry.starter, tick: entry.tick, water })
+  }
+}
+
 spec fn is_true(entry: FalseAlarm, tide: Tide) -> Bool {
-  every id in entry.copycats {
+  is_fairly_blamed(entry, tide) and every id in entry.copycats {
     id != entry.starter and has_carried(tide, id, entry.starter, entry.tick)
   }
 }
@@ -64,6 +71,7 @@ pub fn find(tide: Tide) -> List<FalseAlarm> {
       every one in tide.scene_at(at).clams { is_collected(found, one) }
     }
 
+    proof alarms_are_borne_out(tide, tick)
     for index, one in tide.scene_at(tick).clams {
       invariant are_true(found, tide)
       invariant every at in 0..tick {

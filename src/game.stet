@@ -25,10 +25,13 @@ pub type Game {
   homes: List<Lane>,
   rng: Rng,
 }
+  claim clam.are_open(@bed)
 
 pub type Ending = survived | starved | poisoned
 
 pub fn Game.new(seed: u64) -> Game {
+  claim result.tide.is_unplayed() and result.tide.health() == 40
+
   var rng = random.new(seed)
   clams = bed.settle(edit rng)
   var homes: List<Lane> = [1, 2, 3, 4, 5]
@@ -69,6 +72,9 @@ pub fn Game.step(edit self) {
 
 pub fn Game.begin_next_tide(edit self) {
   require @tide.outcome() == :fed and @ending() is none
+
+  claim @tide.is_unplayed()
+  claim @tide.health() == (old @tide).health() and @total_food() == (old self).total_food()
 
   level = @tide.level.next() else panic("a game that hasn't ended has another tide")
   for alarm in false_alarms.find(@tide) { @known_jumpy.push_unique(alarm.starter) }

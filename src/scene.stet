@@ -14,15 +14,17 @@ pub type Scene {
   pub readonly player: Player,
 }
 
-// A tide opens on a clean river, with nothing swallowed yet.
+// A tide opens on a clean river, with no alarm and nothing swallowed yet.
 pub spec fn is_opening(scene: Scene) -> Bool {
   scene.tick == 0
     and scene.player.food == 0
     and scene.player.harm == 0
+    and clam.are_open(scene.clams)
     and every spot: Spot { scene.river.at(spot) == :clean }
 }
 
 pub fn Scene.new(take clams: List<Clam>, home_lane: Lane) -> Scene {
+  proved require clam.are_open(clams)
   claim is_opening(result)
 
   home = Spot { column: home_column, lane: home_lane }

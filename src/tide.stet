@@ -1,6 +1,6 @@
 // One tide as it's played, with a record of every tick for the replay.
 import random { Rng }
-import ./clam { Clam, Tick }
+import ./clam { Alarm, Clam, Tick }
 import ./inflow
 import ./level { Level }
 import ./player { Move }
@@ -42,8 +42,11 @@ spec fn leads_to(before: Scene, entering: Strip, after: Scene) -> Bool {
 
 pub type Outcome = fed | starved | poisoned
 
+pub spec fn Tide.is_unplayed(self) -> Bool { scene.is_opening(@now) and @now.player.shell is :open }
+
 pub fn Tide.new(edit rng: Rng, level: Level, clams: [Clam], home: Lane, health: Size) -> Tide {
-  claim scene.is_opening(result.now) and result.health() == health
+  proved require clam.are_open(clams)
+  claim result.is_unplayed() and result.health() == health
 
   Tide {
     level,
@@ -138,4 +141,31 @@ pub fn Tide.step(edit self) {
 
   @past.push(Frozen.of(@now))
   @now.step(@inflow[@now.tick])
+}
+
+// At the alarm's tick, its starter snapped shut of its own accord, in the water that it names.
+pub spec fn Tide.bears_out(self, alarm: Alarm) -> Bool {
+  1 <= alarm.tick <= @now.tick and any index, one in @scene_at(alarm.tick).clams {
+    one.id == alarm.starter
+      and one.temperament is not :copycat
+      and @scene_at(alarm.tick - 1).clams.get(index) is some(before)
+      and before.pose is :open
+      and one.pose is :shut(_)
+      and @scene_at(alarm.tick).river.at(one.spot) == alarm.water
+  }
+}
+
+// However many copycats an alarm has passed through, it still names the clam that started it.
+pub proof fn alarms_are_borne_out(tide: Tide, tick: Tick) {
+  require tick <= tide.now.tick
+
+  claim tide.scene_at(tick).tick == tick
+  claim every one in tide.scene_at(tick).clams {
+    if one.pose is :shut(closure) { tide.bears_out(closure.alarm) }
+  }
+
+  if tick > 0 {
+    alarms_are_borne_out(tide, tick - 1)
+    prove scene.follows(tide.scene_at(tick - 1), tide.inflow[tick - 1], tide.scene_at(tick))
+  }
 }
