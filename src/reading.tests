@@ -1,0 +1,15 @@
+// Helpers for tests that read a frame by its rows and columns, with its colors.
+import extra/tui { Frame, Style }
+
+pub data Cell { char: Char, style: Style }
+
+// Every character that the game draws is one column wide.
+pub fn cells_of(frame: Frame) -> List<List<Cell>> {
+  frame.runs().map(row => row.flat_map(run => {
+    run.text.char_list().map(char => Cell { char, style: run.style })
+  }))
+}
+
+pub fn text_at(cells: [List<Cell>], column: Int, row: Int, width: Int) -> Text {
+  cells[row][column..column + width].map(cell => "{cell.char}").join("")
+}
