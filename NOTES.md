@@ -23,5 +23,6 @@
 - The player is downstream of them all, in a different lane each tide.
 - A clam sees up to nine columns upstream, in its own lane and the two beside it, so none can see the player. A copycat takes three ticks to notice a shut neighbor, and ignores its own water.
 - An alarm is false if its starter's water wasn't foul as it snapped, even if foul water comes later. A copycat that notices two alarms at once carries the one from the neighbor that's first in the alphabet.
+- The replay lists the two latest false alarms, with their copycats. If more than two start in one tick, it lists all of those in a shorter form.
 - A clam that has started a false alarm is marked `!` in later tides. All temperaments are shown when the game ends.
 - While the terminal is too small, the game waits, and only quitting works.

@@ -1,5 +1,5 @@
 // The replay: the river with its water revealed, above a timeline of the whole tide.
-import extra/tui { Style }
+import extra/tui { Run, Style }
 import ./app
 import ./bed
 import ./clam { Tick }
@@ -12,6 +12,7 @@ import ./tide { Tide }
 
 const timeline_column = 14
 const ticks_per_mark = 4
+const alarm_rows = 2
 
 pub fn show(tide: Tide, replay: Replay) -> Page {
   var sheet = Page.new()
@@ -27,8 +28,8 @@ pub fn show(tide: Tide, replay: Replay) -> Page {
   put_timeline(edit sheet, tide, replay)
 
   started = replay.alarms.filter(alarm => alarm.tick <= replay.tick)
-  for index, alarm in started.last_items(2) {
-    sheet.put(2, panel_row + 4 + index, describe(alarm), palette.ink(palette.false_alarm))
+  for index, line in latest_lines(started) {
+    sheet.put(2, panel_row + 4 + index, line, palette.ink(palette.false_alarm))
   }
 
   sheet.put_keys([
@@ -44,14 +45,30 @@ pub fn show(tide: Tide, replay: Replay) -> Page {
 
 fn clock(tick: Tick) -> Text { "{(app.tick_time * tick).float_seconds().to_fixed(1)}s" }
 
-fn describe(alarm: FalseAlarm) -> Text {
-  copycats: Text = if alarm.copycats.is_empty() {
-    "nobody"
-  } else {
-    alarm.copycats.map(id => bed.initial(id)).join(" ")
-  }
+// Each of the latest alarms has a row, unless more started in one tick than there are rows.
+fn latest_lines(started: [FalseAlarm]) -> List<Text> {
+  latest = started.last() else return []
+  together = started.filter(alarm => alarm.tick == latest.tick)
+  if together.size > alarm_rows { return describe_together(together) }
+  started.last_items(alarm_rows).map(describe)
+}
 
-  "{clock(alarm.tick).pad_start(5)}  {bed.name(alarm.starter)} started a false alarm, copied by {copycats}"
+fn describe(alarm: FalseAlarm) -> Text {
+  name = bed.name(alarm.starter)
+  copycats = copycats_of(alarm) else "nobody"
+  "{clock(alarm.tick).pad_start(5)}  {name} started a false alarm, copied by {copycats}"
+}
+
+fn describe_together(alarms: [FalseAlarm]) -> List<Text> {
+  list =
+    alarms.map(alarm => "{bed.name(alarm.starter)} ({copycats_of(alarm) else "none"})").join(", ")
+  text = "{clock(alarms[0].tick).pad_start(5)}  {alarms.size} false alarms (and who copied): {list}"
+  tui.wrap([Run { text }], page.width - 4).map(row => row.map(run => run.text).join(""))
+}
+
+fn copycats_of(alarm: FalseAlarm) -> Text? {
+  if alarm.copycats.is_empty() { return none }
+  alarm.copycats.map(id => bed.initial(id)).join(" ")
 }
 
 fn put_timeline(edit sheet: Page, tide: Tide, replay: Replay) {

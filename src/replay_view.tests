@@ -1,6 +1,7 @@
 import extra/tui { Frame }
+import ./game { Game }
 import ./level { Level }
-import ./playing { new_tide, played }
+import ./playing { foresees_foul_water, new_tide, played }
 import ./reading { cells_of, text_at }
 import ./river { Lane, Spot }
 
@@ -122,5 +123,26 @@ test "each false alarm is listed from its own tick, with its copycats, below the
   expect listed(tide, 250) == [
     "26.0s  Tam started a false alarm, copied by X U",
     "38.2s  Tam started a false alarm, copied by X U",
+  ]
+}
+
+test "three false alarms that start in one tick are all listed" {
+  var state = Game.new(8830)
+  while state.tide.level != :spring or state.tide.outcome() is none {
+    if state.tide.outcome() is not none { state.begin_next_tide() }
+    state.make(if foresees_foul_water(state.tide) { :close } else { :open })
+    state.step()
+  }
+
+  expect listed(state.tide, 149)
+    == ["29.8s  3 false alarms (and who copied): Ed (B F I), Jo (G), Kit (none)", ""]
+}
+
+test "there's room for all seven jumpy clams to start at once, and all ten copycats to follow" {
+  var alarms = [2, 14, 16, 0, 3, 5, 6].map(starter => FalseAlarm { starter, tick: 100 })
+  alarms[0].copycats = [7, 8, 9, 10, 11, 12, 13, 15, 17, 18]
+  expect latest_lines(alarms) == [
+    "20.0s  7 false alarms (and who copied): Cleo (H I J K L M N P R S), Opal ",
+    "(none), Quin (none), Ada (none), Dot (none), Fay (none), Gus (none)",
   ]
 }
