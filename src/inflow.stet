@@ -1,9 +1,12 @@
 // Plans the water that enters the river during one tide.
 import random { Rng }
 import ./clam { Clam }
+import ./fairness { is_foul_water_wide, is_grit_narrow }
 import ./level { Level }
 import ./river { Lane, Strip, Water }
 import ./scene
+
+part inflow_proofs
 
 pub const tide_ticks = 250
 
@@ -18,12 +21,16 @@ type PatchKind = hit | miss | grit
 // Some lanes that lie side by side.
 type Band { first: Lane, last: Lane }
 
+spec fn Band.width(self) -> Int { @last - @first + 1 }
+
 fn Band.covers(self, lane: Lane) -> Bool { @first <= lane <= @last }
 
 // Returns the strip that enters at each tick. Each patch starts somewhere in a time slot of its
 // own, so none hides another.
 pub fn plan(edit rng: Rng, level: Level, clams: [Clam], home: Lane) -> List<Strip> {
   claim result.size == tide_ticks
+  claim is_grit_narrow(result)
+  claim is_foul_water_wide(result, home)
 
   var kinds = List.filled(level.hits, PatchKind.hit)
   kinds.grow_by(level.misses, :miss)
@@ -33,6 +40,10 @@ pub fn plan(edit rng: Rng, level: Level, clams: [Clam], home: Lane) -> List<Stri
   var strips = List.filled(tide_ticks, river.clean_strip)
   slot_ticks = patch_ticks / kinds.size
   for slot, kind in kinds {
+    invariant is_clean_from(strips, slot * slot_ticks)
+    invariant is_grit_narrow(strips)
+    invariant is_foul_water_wide(strips, home)
+
     // Grit is narrower than foul water, so a lane that shuts all alone is suspect.
     (water, band) = match kind {
       :hit => (Water.foul, pick_band(edit rng, 3, 4, band => band.covers(home)))
@@ -45,16 +56,26 @@ pub fn plan(edit rng: Rng, level: Level, clams: [Clam], home: Lane) -> List<Stri
 
     length = rng.between(min_patch_length, max_patch_length)
     start = slot * slot_ticks + rng.between(0, slot_ticks - length)
+    spec before = strips
     pour(edit rng, edit strips[start..start + length], band, water)
+    proof patch_keeps_widths(before, strips, start, start + length, band, water, home)
   }
 
   strips
 }
 
 fn pick_band(edit rng: Rng, min_width: Size, max_width: Size, suits: fn(Band) -> Bool) -> Band {
+  claim min_width <= result.width() <= max_width and suits(result)
+
   var bands = List<Band>()
   for width in min_width..=max_width {
-    for first in 0..=river.lanes - width { bands.push(Band { first, last: first + width - 1 }) }
+    invariant every band in bands { min_width <= band.width() <= max_width }
+
+    for first in 0..=river.lanes - width {
+      invariant every band in bands { min_width <= band.width() <= max_width }
+
+      bands.push(Band { first, last: first + width - 1 })
+    }
   }
 
   rng.choice(bands.filter(suits)) else panic("the river is wide enough to hit or miss any lane")
@@ -70,7 +91,20 @@ fn jumpy_lane_near(edit rng: Rng, clams: [Clam], home: Lane) -> Lane {
 
 // Fills the band, leaving ragged ends.
 fn pour(edit rng: Rng, edit strips: [Strip], band: Band, water: Water) {
+  claim has_patch(old strips, strips, 0, strips.size, band, water)
+
   for lane in band.first..=band.last {
+    invariant every at in 0..strips.size {
+      every other: Lane {
+        strips[at][other] == (old strips)[at][other]
+          or (band.covers(other) and strips[at][other] == water)
+      }
+    }
+
+    invariant every at in 1..strips.size - 1 {
+      every done in band.first..lane { strips[at][done] == water }
+    }
+
     first = rng.below(2)
     end = strips.size - rng.below(2)
     for at in first..end { strips[at][lane] = water }

@@ -1,4 +1,5 @@
 import ./playing { new_tide, played }
+import ./reading { cells_of, text_at }
 
 test "every clam is drawn whole, with its initial" (seed: u64, home: river.Lane) {
   text = murky(Sighting.new(new_tide(seed, home: home).now), [], false).text()
@@ -37,5 +38,28 @@ test "the replay shows the water that was in each cell, wherever no clam hides i
         expect (drawn == '▒') == (water is :foul) and (drawn == ':') == (water is :gritty)
       }
     }
+  }
+}
+
+fn empty_river(tick: clam.Tick, home: river.Lane) -> Frame {
+  spot = Spot { column: scene.home_column, lane: home }
+  murky(Sighting { tick, neighbors: [], home: spot, shell: :open }, [], false)
+}
+
+test "the flecks move as the water does, one cell each tick" (tick: u8) {
+  before = cells_of(empty_river(tick, 3))
+  after = cells_of(empty_river(Int(tick) + 1, 3))
+  for row in 1..height - 1 {
+    expect text_at(after, 2, row, 60) == text_at(before, 0, row, 60)
+  }
+
+  expect before.any(row => row[..60].any(cell => cell.char == '~'))
+}
+
+test "the lighter lane is the player's" {
+  home = each(0..river.lanes)
+  for y, row in cells_of(empty_river(0, home))[1..height - 1] {
+    lane_color = if y / 2 == home { palette.home_lane } else { palette.murk }
+    expect row[..60].all(cell => cell.style.background == lane_color)
   }
 }
