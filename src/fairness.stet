@@ -1,4 +1,5 @@
 // What the water that's planned for a tide promises the player.
+import ./level { Level }
 import ./river { Lane, Strip }
 
 // Grit is never more than two lanes wide.
@@ -28,4 +29,37 @@ pub spec fn is_foul_water_wide(strips: [Strip], home: Lane) -> Bool {
         or (at + 1 < strips.size and is_wide_at(strips[at + 1], home))
     }
   }
+}
+
+pub spec fn is_foul(strips: [Strip], lane: Lane, at: Int) -> Bool {
+  0 <= at < strips.size and strips[at][lane] is :foul
+}
+
+// This strip is foul, or one of the four before it is. A player who needs four ticks to close may
+// have to miss a tick's food for each such strip.
+pub spec fn is_risky(strips: [Strip], lane: Lane, at: Int) -> Bool {
+  any near in at - 4..=at { is_foul(strips, lane, near) }
+}
+
+pub spec fn foul_before(strips: [Strip], lane: Lane, end: Int) -> Int {
+  if end <= 0 {
+    0
+  } else {
+    foul_before(strips, lane, end - 1) + Int(is_foul(strips, lane, end - 1))
+  }
+}
+
+pub spec fn risky_before(strips: [Strip], lane: Lane, end: Int) -> Int {
+  if end <= 0 {
+    0
+  } else {
+    risky_before(strips, lane, end - 1) + Int(is_risky(strips, lane, end - 1))
+  }
+}
+
+// Enough foul water reaches the player to matter, and there's enough to eat without risking any.
+// Only the first 215 strips arrive before the tide ends, and four more come close.
+pub spec fn is_balanced(strips: [Strip], level: Level, home: Lane) -> Bool {
+  foul_before(strips, home, 215) >= 4 * level.hits
+    and strips.size - risky_before(strips, home, 219) >= level.food_needed
 }

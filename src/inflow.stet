@@ -1,7 +1,7 @@
 // Plans the water that enters the river during one tide.
 import random { Rng }
 import ./clam { Clam }
-import ./fairness { is_foul_water_wide, is_grit_narrow }
+import ./fairness { foul_before, is_balanced, is_foul_water_wide, is_grit_narrow, risky_before }
 import ./level { Level }
 import ./river { Lane, Strip, Water }
 import ./scene
@@ -29,18 +29,24 @@ fn Band.covers(self, lane: Lane) -> Bool { @first <= lane <= @last }
 // own, so none hides another.
 pub fn plan(edit rng: Rng, level: Level, clams: [Clam], home: Lane) -> List<Strip> {
   claim result.size == tide_ticks
+  claim is_balanced(result, level, home)
   claim is_grit_narrow(result)
   claim is_foul_water_wide(result, home)
 
   var kinds = List.filled(level.hits, PatchKind.hit)
   kinds.grow_by(level.misses, :miss)
   kinds.grow_by(level.grit, :grit)
+  prove kinds.count_of(:hit) == level.hits
   rng.shuffle(edit kinds)
+  prove kinds.count_of(:hit) == level.hits
 
   var strips = List.filled(tide_ticks, river.clean_strip)
   slot_ticks = patch_ticks / kinds.size
   for slot, kind in kinds {
     invariant is_clean_from(strips, slot * slot_ticks)
+    invariant foul_before(strips, home, patch_ticks) >= 4 * kinds[..slot].count_of(:hit)
+    invariant risky_before(strips, home, patch_ticks + 4)
+      <= (max_patch_length + 4) * kinds[..slot].count_of(:hit)
     invariant is_grit_narrow(strips)
     invariant is_foul_water_wide(strips, home)
 
@@ -57,8 +63,12 @@ pub fn plan(edit rng: Rng, level: Level, clams: [Clam], home: Lane) -> List<Stri
     length = rng.between(min_patch_length, max_patch_length)
     start = slot * slot_ticks + rng.between(0, slot_ticks - length)
     spec before = strips
+    spec patch = Patch { start, end: start + length, band, water }
     pour(edit rng, edit strips[start..start + length], band, water)
-    proof patch_keeps_widths(before, strips, start, start + length, band, water, home)
+    proof patch_keeps_widths(before, strips, patch, home)
+    prove start + length <= patch_ticks
+    proof patch_adds_foul(before, strips, patch, home, patch_ticks)
+    proof patch_adds_risk(before, strips, patch, home, patch_ticks + 4)
   }
 
   strips
@@ -91,7 +101,7 @@ fn jumpy_lane_near(edit rng: Rng, clams: [Clam], home: Lane) -> Lane {
 
 // Fills the band, leaving ragged ends.
 fn pour(edit rng: Rng, edit strips: [Strip], band: Band, water: Water) {
-  claim has_patch(old strips, strips, 0, strips.size, band, water)
+  claim has_patch(old strips, strips, Patch { start: 0, end: strips.size, band, water })
 
   for lane in band.first..=band.last {
     invariant every at in 0..strips.size {
