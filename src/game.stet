@@ -2,10 +2,13 @@
 import random { Rng }
 import ./bed
 import ./clam { Clam, ClamId }
+import ./fairness { foul_before, is_foul, is_risky, risky_before }
 import ./false_alarms
 import ./player { Move }
-import ./river { Lane }
-import ./tide { Tide }
+import ./river { Lane, Spot }
+import ./tide { Tide, water_is_as_planned }
+
+part survival
 
 pub const full_health = 40
 
@@ -30,7 +33,7 @@ pub type Game {
 pub type Ending = survived | starved | poisoned
 
 pub fn Game.new(seed: u64) -> Game {
-  claim result.tide.is_unplayed() and result.tide.health() == 40
+  claim result.tide.is_unplayed() and result.tide.health() == 40 and result.tide.level is :neap
 
   var rng = random.new(seed)
   clams = bed.settle(edit rng)
@@ -73,7 +76,7 @@ pub fn Game.step(edit self) {
 pub fn Game.begin_next_tide(edit self) {
   require @tide.outcome() == :fed and @ending() is none
 
-  claim @tide.is_unplayed()
+  claim @tide.is_unplayed() and Int(@tide.level) == Int(old @tide.level) + 1
   claim @tide.health() == (old @tide).health() and @total_food() == (old self).total_food()
 
   level = @tide.level.next() else panic("a game that hasn't ended has another tide")

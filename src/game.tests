@@ -54,6 +54,17 @@ test "the neighbors' shells are warning enough to survive unharmed" {
   expect game.ending() == :survived and game.tide.health() == full_health
 }
 
+test "the shells are warning enough on generated rivers too" (seed: u64) {
+  game = play(seed, reads_the_bed)
+  expect game.ending() == :survived and game.tide.health() == full_health
+}
+
+// Their proofs cover only the calls that return.
+test "the proved strategies play to the end" (seed: u64) {
+  expect foresight_wins_unharmed(seed)
+  expect staying_shut_loses(Game.new(seed)) and staying_open_loses(seed)
+}
+
 // It sits out every panic, and it reopens when the neighbors do, before the patch has passed it.
 test "following the crowd loses" {
   expect play(u64(each(0..20)), follows_the_crowd).ending() != :survived

@@ -1,10 +1,11 @@
 // One tide as it's played, with a record of every tick for the replay.
 import random { Rng }
 import ./clam { Alarm, Clam, Tick }
+import ./fairness
 import ./inflow
 import ./level { Level }
 import ./player { Move }
-import ./river { Lane, Strip }
+import ./river { Lane, Spot, Strip }
 import ./scene { Scene }
 
 pub type Tide {
@@ -20,6 +21,11 @@ pub type Tide {
   claim @past.size == @now.tick
   claim @now.player.harm <= @starting_health
   claim is_true_record(@past, @now, @inflow)
+
+  // The plan is fair to the player where they really are.
+  claim @now.home.column == scene.home_column
+  claim fairness.is_balanced(@inflow, @level, @now.home.lane)
+  claim fairness.is_foul_water_wide(@inflow, @now.home.lane) and fairness.is_grit_narrow(@inflow)
 
 // From a clean river on, each scene has come from the one before it.
 spec fn is_true_record(past: [Frozen<Scene>], now: Scene, planned: [Strip]) -> Bool {
@@ -42,11 +48,13 @@ spec fn leads_to(before: Scene, entering: Strip, after: Scene) -> Bool {
 
 pub type Outcome = fed | starved | poisoned
 
+pub spec fn Tide.planned(self) -> [Strip] { @inflow }
+
 pub spec fn Tide.is_unplayed(self) -> Bool { scene.is_opening(@now) and @now.player.shell is :open }
 
 pub fn Tide.new(edit rng: Rng, level: Level, clams: [Clam], home: Lane, health: Size) -> Tide {
   proved require clam.are_open(clams)
-  claim result.is_unplayed() and result.health() == health
+  claim result.is_unplayed() and result.health() == health and result.level == level
 
   Tide {
     level,
@@ -167,5 +175,24 @@ pub proof fn alarms_are_borne_out(tide: Tide, tick: Tick) {
   if tick > 0 {
     alarms_are_borne_out(tide, tick - 1)
     prove scene.follows(tide.scene_at(tick - 1), tide.inflow[tick - 1], tide.scene_at(tick))
+  }
+}
+
+// Each drop in the record is the one that was planned to enter its lane, as many ticks before as
+// it has come columns.
+pub proof fn water_is_as_planned(tide: Tide, tick: Tick, spot: Spot) {
+  require tick <= tide.now.tick
+
+  claim if tide.planned().get(tick - 1 - spot.column) is some(entered) {
+    tide.scene_at(tick).river.at(spot) == entered[spot.lane]
+  } else {
+    tide.scene_at(tick).river.at(spot) is :clean
+  }
+
+  if tick > 0 {
+    prove scene.follows(tide.scene_at(tick - 1), tide.inflow[tick - 1], tide.scene_at(tick))
+    if spot.column > 0 {
+      water_is_as_planned(tide, tick - 1, Spot { ..spot, column: spot.column - 1 })
+    }
   }
 }
