@@ -52,6 +52,12 @@ pub fn App.press(edit self, button: Button) {
     identical(@game, old @game)
   }
 
+  // A new mark or a pause during a tide could give the water away.
+  claim if (old @screen) is :feeding {
+    @game.known_jumpy == old @game.known_jumpy
+      and @screen == if button is :pause { Screen.waiting } else { Screen.feeding }
+  }
+
   match @screen {
     :title => if button is :enter | :space { @screen = :waiting }
     :waiting => if button is :enter | :space | :pause { @screen = :feeding }
@@ -99,6 +105,8 @@ fn App.leave_replay(edit self) {
 
 // Returns how often to call `tick`, or none if nothing is moving.
 pub fn App.tick_period(self) -> Duration? {
+  claim if @screen is :feeding { result == 200ms }
+
   match @screen {
     :feeding => tick_time
     :replay(playback) if playback.is_playing => replay_tick_time
@@ -112,6 +120,10 @@ pub fn App.tick(edit self) {
   } else {
     identical(@game, old @game)
   }
+
+  // The clock neither marks a clam nor changes the screen until the tide has ended.
+  claim @game.known_jumpy == old @game.known_jumpy
+  claim if @game.tide.outcome() is none { @screen == old @screen }
 
   if edit @screen is :replay(playback) { return playback.seek(1) }
   if @screen is :feeding {

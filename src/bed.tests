@@ -1,8 +1,11 @@
+import ./scene
+
 test "a bed has every temperament, and no lane is led by a copycat" (seed: u64) {
   var rng = random.new(seed)
   clams = settle(edit rng)
   expect Temperament.all.map(kind => clams.count(one => one.temperament == kind)) == [7, 7, 10]
   for index, one in clams { expect one.id == index and one.pose is :open }
+  expect clams.all(one => one.spot.column < scene.home_column)
   for lane in 0..river.lanes {
     in_lane = clams.filter(one => one.spot.lane == lane)
     expect in_lane.min_by(one => one.spot.column) is some(leader) and leader.temperament != :copycat
