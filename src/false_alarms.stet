@@ -37,6 +37,7 @@ spec fn is_fairly_blamed(entry: FalseAlarm, tide: Tide) -> Bool {
   }
 }
 
+// The starter really snapped in harmless water, and each copycat really carried its alarm.
 spec fn is_true(entry: FalseAlarm, tide: Tide) -> Bool {
   is_fairly_blamed(entry, tide) and every id in entry.copycats {
     id != entry.starter and has_carried(tide, id, entry.starter, entry.tick)
@@ -66,7 +67,6 @@ pub fn find(tide: Tide) -> List<FalseAlarm> {
 
   var found = Map<Alarm, FalseAlarm>()
   for tick in 0..tide.now.tick + 1 {
-    invariant are_true(found, tide)
     invariant every at in 0..tick {
       every one in tide.scene_at(at).clams { is_collected(found, one) }
     }

@@ -38,7 +38,6 @@ pub fn plan(edit rng: Rng, level: Level, clams: [Clam], home: Lane) -> List<Stri
   kinds.grow_by(level.grit, :grit)
   prove kinds.count_of(:hit) == level.hits
   rng.shuffle(edit kinds)
-  prove kinds.count_of(:hit) == level.hits
 
   var strips = List.filled(tide_ticks, river.clean_strip)
   slot_ticks = patch_ticks / kinds.size
@@ -47,8 +46,6 @@ pub fn plan(edit rng: Rng, level: Level, clams: [Clam], home: Lane) -> List<Stri
     invariant foul_before(strips, home, patch_ticks) >= 4 * kinds[..slot].count_of(:hit)
     invariant risky_before(strips, home, patch_ticks + 4)
       <= (max_patch_length + 4) * kinds[..slot].count_of(:hit)
-    invariant is_grit_narrow(strips)
-    invariant is_foul_water_wide(strips, home)
 
     // Grit is narrower than foul water, so a lane that shuts all alone is suspect.
     (water, band) = match kind {
@@ -66,7 +63,6 @@ pub fn plan(edit rng: Rng, level: Level, clams: [Clam], home: Lane) -> List<Stri
     spec patch = Patch { start, end: start + length, band, water }
     pour(edit rng, edit strips[start..start + length], band, water)
     proof patch_keeps_widths(before, strips, patch, home)
-    prove start + length <= patch_ticks
     proof patch_adds_foul(before, strips, patch, home, patch_ticks)
     proof patch_adds_risk(before, strips, patch, home, patch_ticks + 4)
   }
@@ -81,11 +77,7 @@ fn pick_band(edit rng: Rng, min_width: Size, max_width: Size, suits: fn(Band) ->
   for width in min_width..=max_width {
     invariant every band in bands { min_width <= band.width() <= max_width }
 
-    for first in 0..=river.lanes - width {
-      invariant every band in bands { min_width <= band.width() <= max_width }
-
-      bands.push(Band { first, last: first + width - 1 })
-    }
+    for first in 0..=river.lanes - width { bands.push(Band { first, last: first + width - 1 }) }
   }
 
   rng.choice(bands.filter(suits)) else panic("the river is wide enough to hit or miss any lane")

@@ -42,6 +42,4 @@ pub proof fn nothing_else_is_sensed(a: Game, b: Game) {
   require are_alike(a, b)
 
   claim Senses.new(a) == Senses.new(b)
-
-  sighting.only_shells_show(a.tide.now, b.tide.now)
 }

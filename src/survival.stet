@@ -8,8 +8,6 @@ pub fn foresight_wins_unharmed(seed: u64) -> Bool {
 
   var state = Game.new(seed)
   loop {
-    invariant state.tide.is_unplayed() and state.tide.health() == full_health
-
     state.play_with_foresight()
     if state.ending() is some(ending) {
       return ending is :survived and state.tide.health() == full_health
@@ -27,9 +25,12 @@ fn Game.play_with_foresight(edit self) {
   home = @tide.now.home
   while @tide.outcome() is none {
     invariant @tide.planned() == strips and @tide.now.home == home
-    invariant @tide.health() == (old @tide).health()
+
+    // Only a risky strip ever costs a tick's food.
     invariant @tide.now.player.food
       >= @tide.now.tick - risky_before(strips, home.lane, strip_ahead(@tide, 5))
+
+    // The shell will be shut in time for any foul water that's too near to begin closing for.
     invariant every ahead in 1..=4 {
       if is_foul(strips, home.lane, strip_ahead(@tide, ahead)) {
         player.ticks_from_shut(@tide.now.player.shell) < ahead
@@ -52,10 +53,6 @@ fn is_foul_water_near(current: Tide) -> Bool {
 
   home = current.now.home
   for ahead in 1..6 {
-    invariant every at in strip_ahead(current, 1)..strip_ahead(current, ahead) {
-      not is_foul(current.planned(), home.lane, at)
-    }
-
     spot = Spot { ..home, column: home.column - ahead }
     proof water_is_as_planned(current, current.now.tick, spot)
     if current.now.river.at(spot) is :foul { return true }
@@ -102,9 +99,6 @@ fn Game.play_open(edit self) {
   spec strips = @tide.planned()
   spec home = @tide.now.home
   while @tide.outcome() is none {
-    invariant @tide.planned() == strips
-      and @tide.now.home == home
-      and @tide.level == old @tide.level
     invariant @tide.now.player.shell is :open
     invariant @tide.health()
       == (old @tide).health() - foul_before(strips, home.lane, strip_ahead(@tide, 1))

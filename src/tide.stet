@@ -189,10 +189,7 @@ pub proof fn water_is_as_planned(tide: Tide, tick: Tick, spot: Spot) {
     tide.scene_at(tick).river.at(spot) is :clean
   }
 
-  if tick > 0 {
-    prove scene.follows(tide.scene_at(tick - 1), tide.inflow[tick - 1], tide.scene_at(tick))
-    if spot.column > 0 {
-      water_is_as_planned(tide, tick - 1, Spot { ..spot, column: spot.column - 1 })
-    }
+  if tick > 0 and spot.column > 0 {
+    water_is_as_planned(tide, tick - 1, Spot { ..spot, column: spot.column - 1 })
   }
 }

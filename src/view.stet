@@ -61,6 +61,8 @@ pub proof fn hides_the_water(a: App, b: App) {
 
   claim if page_for(a) returns one and page_for(b) returns other { identical(one, other) }
 
-  senses.nothing_else_is_sensed(a.game, b.game)
+  // App's claim rules out the screens that reveal a tide.
   prove a.screen is :title | :waiting | :feeding
+
+  senses.nothing_else_is_sensed(a.game, b.game)
 }
