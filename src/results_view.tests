@@ -1,3 +1,5 @@
+import ./playing { new_tide, played }
+
 test "culprits are listed with the worst first" {
   alarms = [
     FalseAlarm { starter: 0, tick: 5, copycats: [7] },
@@ -11,4 +13,26 @@ test "culprits are listed with the worst first" {
   ]
 
   expect culprit_lines([]) == ["Nobody."]
+}
+
+test "a tide's results give its harm and the food that was missed" {
+  finished = played(new_tide(1, health: 40), so_far => so_far.now.player.harm > 0)
+  harm = finished.now.player.harm
+  text = tide_results(finished, []).frame.text()
+  expect harm > 0 and text.contains("Harm   {harm}, which leaves {40 - harm} health")
+  expect text.contains("Missed {finished.missed_food()} food")
+}
+
+test "the end of a game names each clam under its true temperament" (seed: u64) {
+  finished = Game.new(seed)
+  lines = game_results(finished, :starved).frame.text().lines()
+  (title, kind) = each(
+    ("Reliable", Temperament.reliable),
+    ("Jumpy", Temperament.jumpy),
+    ("Copycats", Temperament.copycat),
+  )
+  line = lines.first_where(text => text.contains(title)) else panic("there's no such group")
+  for one in finished.tide.now.clams {
+    expect line.words().has(bed.name(one.id)) == (one.temperament == kind)
+  }
 }
