@@ -21,8 +21,9 @@
 - A shut shell opens at once. A move that's made while the shell is closing is ignored, so a double tap can't reopen it.
 - The bed has 7 reliable clams, 7 jumpy ones and 10 copycats, and stays the same all game. The first clam in a lane is never a copycat.
 - The player is downstream of them all, in a different lane each tide.
+- A foul patch that misses the player's lane may be just two lanes wide, as grit may.
 - A clam sees up to nine columns upstream, in its own lane and the two beside it, so none can see the player. A copycat takes three ticks to notice a shut neighbor, and ignores its own water.
-- An alarm is false if its starter's water wasn't foul as it snapped, even if foul water comes later. A copycat that notices two alarms at once carries the one from the neighbor that's first in the alphabet.
+- An alarm is false if its starter's water wasn't foul as it snapped, even if foul water comes later. A copycat that notices two alarms at once carries the one from the neighbor that's first in the alphabet. It keeps that alarm until it opens, even if another keeps it shut.
 - The replay lists the two latest false alarms, with their copycats. If more than two start in one tick, it lists all of those in a shorter form.
 - A clam that has started a false alarm is marked `!` in later tides. All temperaments are shown when the game ends.
 - While the terminal is too small, the game waits, and only quitting works.
