@@ -1,4 +1,5 @@
 // Helpers for tests that read a frame by its rows and columns, with its colors.
+import colors { ColorSupport }
 import extra/tui { Frame, Style }
 
 pub data Cell { char: Char, style: Style }
@@ -12,4 +13,11 @@ pub fn cells_of(frame: Frame) -> List<List<Cell>> {
 
 pub fn text_at(cells: [List<Cell>], column: Int, row: Int, width: Int) -> Text {
   cells[row][column..column + width].map(cell => "{cell.char}").join("")
+}
+
+// The style that a terminal with only these colors shows in place of this one.
+pub fn as_shown(style: Style, support: ColorSupport) -> Style {
+  var terminal = tui.Pane.new(1, 1, 0)
+  _ = terminal.push(tui.format_runs([tui.Run { text: "x", style }], support))
+  cells_of(terminal.frame(0))[0][0].style
 }

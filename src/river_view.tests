@@ -1,5 +1,5 @@
 import ./playing { new_tide, played }
-import ./reading { cells_of, text_at }
+import ./reading { as_shown, cells_of, text_at }
 
 test "every clam is drawn whole, with its initial" (seed: u64, home: river.Lane) {
   text = murky(Sighting.new(new_tide(seed, home: home).now), [], false).text()
@@ -62,4 +62,20 @@ test "the lighter lane is the player's" {
     lane_color = if y / 2 == home { palette.home_lane } else { palette.murk }
     expect row[..60].all(cell => cell.style.background == lane_color)
   }
+}
+
+fn in_16_colors(frame: Frame, char: Char) -> Style {
+  cells = cells_of(frame).flat_map(row => row)
+  cell = cells.first_where(one => one.char == char) else panic("it isn't in the picture")
+  as_shown(cell.style, :ansi16)
+}
+
+test "with 16 colors, the flecks can be seen" {
+  style = in_16_colors(empty_river(0, 3), '~')
+  expect style.color != style.background
+}
+
+test "with 16 colors, the replay's foul water doesn't look like its grit" {
+  frame = revealed(played(new_tide(1, :storm), _ => false).scene_at(55), false)
+  expect in_16_colors(frame, '▒').background != in_16_colors(frame, ':').background
 }
