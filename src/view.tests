@@ -1,7 +1,9 @@
+import colors { ColorSupport }
 import ./bed
 import ./false_alarms
 import ./palette
 import ./playing { foresees_foul_water }
+import ./reading { as_shown }
 
 // Plays the game by its keys, with no terminal.
 type Sitting { state: App, session: ui.Session }
@@ -211,6 +213,27 @@ test "every screen can be drawn, whatever is pressed and when" (
     state.press(button)
     for _ in 0..ticks { state.tick() }
     expect page_for(state).frame.text().contains("q quit")
+  }
+}
+
+test "no character of a whole game fades into its background, however few colors the terminal has" {
+  var state = App.new(1), styles = Set<tui.Style>()
+  loop {
+    for row in page_for(state).frame.runs() {
+      for run in row {
+        if not run.text.is_blank() { styles.add(run.style) }
+      }
+    }
+
+    if state.screen is :game_over(_) { break }
+    if state.tick_period() is none { state.press(:enter) } else { state.tick() }
+  }
+
+  for support in [ColorSupport.ansi16, :ansi256, :true_color] {
+    for style in styles {
+      shown = as_shown(style, support)
+      expect shown.color != shown.background
+    }
   }
 }
 
