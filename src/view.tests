@@ -121,6 +121,15 @@ test "foul water is felt only through an open shell" {
   expect sitting.shows(if is_open { "39 of 40" } else { "40 of 40" })
 }
 
+test "the food meter isn't full while the player would still starve" {
+  var sitting = Sitting.feeding(3)
+  while not sitting.shows("114 of 120") { sitting.wait(1) }
+  sitting.press(down)
+  sitting.wait(4)
+  expect sitting.shows("Shut tight") and sitting.shows("118 of 120 needed")
+  expect sitting.shows("Food    {"■".repeat(39)}·")
+}
+
 // `hides_the_water` stops at the page, so this checks that nothing is added on the way out.
 test "all through a tide, paused or not, the terminal shows the page and none of the water's colors" {
   water_colors = [palette.foul, palette.foul_depths, palette.grit, palette.grit_depths]
