@@ -44,20 +44,31 @@ pub fn Page.put_river(edit self, picture: Frame) { @frame.put_frame(1, 1, pictur
 
 const meter_width = 40
 
-// A meter stays full once `value` has reached `full`.
+fn filled_cells(value: Size, full: Size) -> Int {
+  require full > 0
+
+  // A meter looks full only once `value` has reached `full`, and empty only when there's none.
+  claim (result == meter_width) == (value >= full)
+  claim (result == 0) == (value == 0)
+
+  // It's less than a cell from the true share.
+  claim (result * full - min(value, full) * meter_width).abs() < full
+
+  (min(value, full) * meter_width).ceil_div(full)
+}
+
 pub fn Page.put_meter(
   edit self,
   row: Int,
   title: Str,
-  value: Int,
-  full: Int,
+  value: Size,
+  full: Size,
   color: Color,
   note: Str,
 ) {
-  filled = (min(value, full) * meter_width).ceil_div(full)
   @put(2, row, title)
   @put(10, row, "·".repeat(meter_width), palette.faint)
-  @put(10, row, "■".repeat(filled), palette.ink(color))
+  @put(10, row, "■".repeat(filled_cells(value, full)), palette.ink(color))
   @put(12 + meter_width, row, note)
 }
 
