@@ -54,7 +54,8 @@ fn filled_cells(value: Size, full: Size) -> Int {
   // It's less than a cell from the true share.
   claim (result * full - min(value, full) * meter_width).abs() < full
 
-  (min(value, full) * meter_width).ceil_div(full)
+  if value >= full { return meter_width }
+  min((value * meter_width).ceil_div(full), meter_width - 1)
 }
 
 pub fn Page.put_meter(
