@@ -4,6 +4,10 @@
 - SPEC.md has jumpy clams, but lets a clam react only to its water and its neighbors, which rules out flinching at random. So the river also carries unseen, harmless grit, and that's what jumpy clams flinch at. Is that what was meant?
 - SPEC.md doesn't say whether a closing shell is open. Here it is, for both food and harm.
 - SPEC.md doesn't say how a game ends. Here it has five tides, and you can starve or be poisoned first. Only the player's food and harm are counted.
+- Should holding Space keep you shut? A held key repeats, so the shell reopens as soon as it's shut, and you swallow as much as if you'd never closed. Holding ↓ works. Space could instead be ignored until its repeats stop, which would also drop a quick second tap.
+- Should an alarm stay false once foul water reaches its starter? Today it does, so in about one tide in 15 the replay tags a clam for a false alarm while it sits in foul water (`--seed 2`, spring tide, Dot at 23.4s). The tag could come off at that point.
+- Should a copycat that notices a true alarm and a false one together be listed under the false one? Today the alphabet decides, which lists it there in about one tide in 100 (`--seed 36`, storm tide, Gus at 42.4s). The true alarm could win instead.
+- Should the last score be kept on show? Three quick presses of Enter skip the results, the replay and the game's end, and then that game's score and seed are gone.
 
 ## Rules that must always hold
 1. **Foul water comes from upstream.** It travels with the current, and never appears in midstream.
@@ -26,4 +30,5 @@
 - An alarm is false if its starter's water wasn't foul as it snapped, even if foul water comes later. A copycat that notices two alarms at once carries the one from the neighbor that's first in the alphabet. It keeps that alarm until it opens, even if another keeps it shut.
 - The replay lists the two latest false alarms, with their copycats. If more than two start in one tick, it lists all of those in a shorter form.
 - A clam that has started a false alarm is marked `!` in later tides. All temperaments are shown when the game ends.
+- With `NO_COLOR`, the player's lane isn't lighter, though the first tide's hint calls it that.
 - While the terminal is too small, the game waits, and only quitting works.
