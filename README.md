@@ -5,7 +5,7 @@ A terminal game. You're a clam in a murky river, and you eat only while you're o
 Eat enough in each of five tides, without being poisoned. Your score is all that you ate.
 
 ## Running it
-It needs a UTF-8 terminal of at least 80 by 24, and saves nothing.
+It needs a UTF-8 terminal of at least 80 by 24, with 16 colors or more, and saves nothing.
 
     stet build
     tmp/main              # a random river
@@ -23,24 +23,26 @@ It needs a UTF-8 terminal of at least 80 by 24, and saves nothing.
 Foul water that reaches you is at least three lanes wide, apart from its ragged ends, and moves with the flecks. Grit is narrower, and panic is usually faster.
 
 ## What's proved
-The proofs cover calls that return. They reach from a button or a tick, as the app receives it, to the game's state, and for the murk on to the page that's drawn.
+The proofs don't rule out a crash or a hang. They reach from a button or a tick, as the app receives it, to the game's state, and for the murk on to the page that's drawn.
 - **The water.** A tide starts clean. At each tick, all water moves one column down its own lane, and new water enters only at the upstream edge.
 - **Food and harm.** Each tick that your shell isn't shut adds one harm if your cell is foul, and otherwise one food. A tick spent shut adds neither.
 - **Closing.** The shell takes four ticks to close, which no button can hurry or stop. During a tide, a button changes nothing in the river but your shell, and nothing moves while it's paused.
 - **The neighbors.** A reliable clam shuts just for foul water in its cell, a jumpy one for foul or gritty water there, and a copycat for a neighbor in sight that's been shut for three ticks. Each reopens three ticks after its last fright.
-- **Blame.** A clam that shuts for its own water starts an alarm in its own name. A copycat carries the alarm of the first neighbor in the bed that it has noticed.
+- **Blame.** A clam that shuts for its own water starts an alarm in its own name. A copycat carries the alarm of the neighbor that it noticed, or if it noticed several at once, of the one that's listed first in the bed.
 - **The record.** Each scene follows from the one before by those rules, and playing on changes no earlier one.
 - **The false alarms.** Each one that's collected for the replay names a clam that snapped at that tick, of its own accord, in water that wasn't foul. None is left out, and its copycats are just the other clams that it shut.
 - **The murk.** Until a tide ends, paused or not, every character and color of the page depends only on the shells, which tide and tick it is, the `!` marks and what you've swallowed. No button or tick adds a mark during a tide, and no tick pauses it.
+- **The meters.** A meter's length is within one cell of its share. It's full only once its number is, and empty only at zero.
 - **The widths.** When foul water reaches you, it's three or more lanes wide there, or is so one tick before or after. In any one column, grit covers at most two lanes, side by side.
 - **Survival.** On every river, a player who could see five columns of water would win unharmed. Staying shut loses any tide, and staying open loses the game.
 
 ## What's only tested
 - Turning keys into buttons, the clock, and putting the page on the terminal.
-- That each screen draws what it should. That includes the flecks' speed, and the replay's water, timeline, tags and lists.
+- That each screen draws what it should. That includes the flecks' speed, the numbers that the meters are given, and the replay's water, timeline, tags and lists.
+- That the colors can be told apart on a terminal that has only 16 or 256.
 - That the false alarms are in order, and that none of them, and none of their copycats, is listed twice.
 - Laying out the bed, with its clams in the order of the alphabet, and choosing whom to mark with `!`.
-- The exact rules for how a tide and a game end. Beginning the next tide is proved to keep your health and your score, but that Enter begins it is only tested.
+- The exact rules for how a tide and a game end, and adding up the score. Beginning the next tide is proved to keep your health and your score, but that Enter begins it is only tested.
 - That the shells are warning enough. On generated rivers, a player who knows the copycats and watches only shells wins unharmed. On 20 sample rivers, following the crowd loses.
 
 Indexes and ranges that the compiler can't prove are checked as the game runs, and so is the rule that the next tide begins only once you've been fed in this one.
