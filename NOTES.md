@@ -1,12 +1,7 @@
 # Notes
 
 ## Open questions
-- SPEC.md has jumpy clams, but lets a clam react only to its water and its neighbors, which rules out flinching at random. So the river also carries unseen, harmless grit, and that's what jumpy clams flinch at. Is that what was meant?
-- SPEC.md doesn't say whether a closing shell is open. Here it is, for both food and harm.
-- SPEC.md doesn't say how a game ends. Here it has five tides, and you can starve or be poisoned first. Only the player's food and harm are counted.
 - Should holding Space keep you shut? A held key repeats, so the shell reopens as soon as it's shut, and you swallow as much as if you'd never closed. Holding ↓ works. Space could instead be ignored until its repeats stop, which would also drop a quick second tap.
-- Should an alarm stay false once foul water reaches its starter? Today it does, so in about one tide in 15 the replay tags a clam for a false alarm while it sits in foul water (`--seed 2`, spring tide, Dot at 23.4s). The tag could come off at that point.
-- Should a copycat that notices a true alarm and a false one together be listed under the false one? Today the alphabet decides, which lists it there in about one tide in 100 (`--seed 36`, storm tide, Gus at 42.4s). The true alarm could win instead.
 - Should the last score be kept on show? Three quick presses of Enter skip the results, the replay and the game's end, and then that game's score and seed are gone.
 
 ## Rules that must always hold
@@ -20,14 +15,18 @@
 
 ## Other rules
 - A tick is 0.2 seconds, and a tide is 250 ticks. The replay runs at double speed.
+- A game has five tides, and you can starve or be poisoned first. Only the player's food and harm are counted.
 - The tides need 120, 135, 145, 155 and 160 food, and bring more and more patches. Extra food counts for the score, but not toward the next tide.
 - Health starts at 40, falls by one for each harm, and never recovers. At 0 the tide stops at once, and it still has a replay.
+- A closing shell counts as open, for both food and harm.
 - A shut shell opens at once. A move that's made while the shell is closing is ignored, so a double tap can't reopen it.
+- The river also carries unseen, harmless grit, and that's what jumpy clams flinch at.
 - The bed has 7 reliable clams, 7 jumpy ones and 10 copycats, and stays the same all game. The first clam in a lane is never a copycat.
 - The player is downstream of them all, in a different lane each tide.
 - A foul patch that misses the player's lane may be just two lanes wide, as grit may.
 - A clam sees up to nine columns upstream, in its own lane and the two beside it, so none can see the player. A copycat takes three ticks to notice a shut neighbor, and ignores its own water.
-- An alarm is false if its starter's water wasn't foul as it snapped, even if foul water comes later. A copycat that notices two alarms at once carries the one from the neighbor that's first in the alphabet. It keeps that alarm until it opens, even if another keeps it shut.
+- An alarm is judged as it starts, and is false if its starter's water wasn't foul then. It stays false, and tagged in the replay, even if foul water then reaches its starter.
+- A copycat that notices several alarms together, true or false, carries the one from the neighbor that's first in the alphabet. It keeps that alarm until it opens, even if another keeps it shut.
 - The replay lists the two latest false alarms, with their copycats. If more than two start in one tick, it lists all of those in a shorter form.
 - A clam that has started a false alarm is marked `!` in later tides. All temperaments are shown when the game ends.
 - With `NO_COLOR`, the player's lane isn't lighter, though the first tide's hint calls it that.
