@@ -76,6 +76,22 @@ test "the shell closes slowly and opens at once, by Space or the arrows" {
   expect sitting.shows("Open and feeding") and sitting.shows(" 5 of 120")
 }
 
+test "holding Space protects the player, as holding the down arrow does" {
+  key = each(" ", down)
+  var sitting = Sitting.feeding(3)
+  sitting.wait(5)
+  sitting.press(key)
+  sitting.wait(2)
+  sitting.session.advance(100ms)
+  while sitting.state.screen is :feeding {
+    sitting.press(key)
+    sitting.session.advance(1s / 30)
+  }
+
+  expect sitting.shows("Food   9,") and sitting.shows("Harm   0,")
+  expect sitting.shows("Missed 223 food") and sitting.shows("You have starved")
+}
+
 test "no key hurries a closing shell or holds back the clock" {
   keys = each(" ", up, down, left, right, "\r", "x", "{up}{down}  ")
   var sitting = Sitting.feeding()
