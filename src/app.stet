@@ -5,6 +5,8 @@ import ./player { Move, Shell }
 import ./replay { Replay }
 import ./tide { Tide }
 
+part holding
+
 pub type Screen = title | waiting | feeding | results(Replay) | replay(Replay) | game_over(Ending)
 
 pub type App { pub readonly game: Game, pub readonly screen: Screen }
@@ -50,6 +52,13 @@ pub fn App.press(edit self, button: Button) {
     @game.tide.is_unplayed()
   } else {
     identical(@game, old @game)
+  }
+
+  // However soon it follows another, Space starts to close an open shell.
+  claim if (old @screen) is :feeding
+      and button is :space
+      and (old @game.tide.now.player.shell) is :open {
+    @game.tide.now.player.shell == :closing(4)
   }
 
   // A new mark or a pause during a tide could give the water away.
