@@ -1,7 +1,6 @@
 # Notes
 
 ## Open questions
-- Should holding Space keep you shut? A held key repeats, so the shell reopens as soon as it's shut, and you swallow as much as if you'd never closed. Holding ↓ works. Space could instead be ignored until its repeats stop, which would also drop a quick second tap.
 - Should the last score be kept on show? Three quick presses of Enter skip the results, the replay and the game's end, and then that game's score and seed are gone.
 
 ## Rules that must always hold
@@ -12,6 +11,8 @@
 5. **Their shells are my only warning.** Nothing else on the screen gives the water away during a tide, until I swallow it.
 6. **The replay tells the truth.** It shows the water that was there, and blames each false alarm on the clam that started it.
 7. **Every tide can be survived,** but not by staying shut, and no game is won by staying open.
+8. **If I hold Space during a tide, I end up shut,** and stay shut for as long as I hold it.
+9. **No Space is ever ignored while I'm open** in a running tide.
 
 ## Other rules
 - A tick is 0.2 seconds, and a tide is 250 ticks. The replay runs at double speed.
@@ -20,6 +21,7 @@
 - Health starts at 40, falls by one for each harm, and never recovers. At 0 the tide stops at once, and it still has a replay.
 - A closing shell counts as open, for both food and harm.
 - A shut shell opens at once. A move that's made while the shell is closing is ignored, so a double tap can't reopen it.
+- Every Space during a tide counts as the last Space, whether or not it did anything. Those from before the tide began or resumed don't count, and nor does the one that began or resumed it.
 - The river also carries unseen, harmless grit, and that's what jumpy clams flinch at.
 - The bed has 7 reliable clams, 7 jumpy ones and 10 copycats, and stays the same all game. The first clam in a lane is never a copycat.
 - The player is downstream of them all, in a different lane each tide.
@@ -30,4 +32,4 @@
 - The replay lists the two latest false alarms, with their copycats. If more than two start in one tick, it lists all of those in a shorter form.
 - A clam that has started a false alarm is marked `!` in later tides. All temperaments are shown when the game ends.
 - With `NO_COLOR`, the player's lane isn't lighter, though the first tide's hint calls it that.
-- While the terminal is too small, the game waits, and only quitting works.
+- While the terminal is too small, the game waits, and only quitting works. That isn't a pause, so the last Space still counts afterward, and holding it still keeps you shut.

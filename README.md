@@ -20,6 +20,11 @@ It needs a UTF-8 terminal of at least 80 by 24, with 16 colors or more, and save
 | Enter | begin or resume | go on |
 | q | quit | quit |
 
+You can hold Space to stay shut. A terminal can't tell a held key from fast taps, so Space opens you only once two ticks (of 0.2 seconds each) have run since the last Space. That has three limits:
+- A second tap within two ticks won't open you. ↑ always opens a shut shell.
+- Holding needs more than five repeats a second.
+- A keyboard that's slow to start repeating may reopen you once before you stay shut.
+
 Foul water that reaches you is at least three lanes wide, apart from its ragged ends, and moves with the flecks. Grit is narrower, and panic is usually faster.
 
 ## What's proved
@@ -27,6 +32,7 @@ The proofs don't rule out a crash or a hang. They reach from a button or a tick,
 - **The water.** A tide starts clean. At each tick, all water moves one column down its own lane, and new water enters only at the upstream edge.
 - **Food and harm.** Each tick that your shell isn't shut adds one harm if your cell is foul, and otherwise one food. A tick spent shut adds neither.
 - **Closing.** The shell takes four ticks to close, which no button can hurry or stop. During a tide, a button changes nothing in the river but your shell, and nothing moves while it's paused.
+- **Space.** During a tide, Space always starts to close an open shell. It opens a shut one just when two ticks have run since the last Space, or there's been none since the tide began or resumed. While it repeats at least once between ticks, no repeat opens you, and you're shut within five ticks.
 - **The neighbors.** A reliable clam shuts just for foul water in its cell, a jumpy one for foul or gritty water there, and a copycat for a neighbor in sight that's been shut for three ticks. Each reopens three ticks after its last fright.
 - **Blame.** A clam that shuts for its own water starts an alarm in its own name. A copycat carries the alarm of the neighbor that it noticed, or if it noticed several at once, of the one that's listed first in the bed.
 - **The record.** Each scene follows from the one before by those rules, and playing on changes no earlier one.

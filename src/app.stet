@@ -1,7 +1,8 @@
 // Which screen the player is on, and what they can do there. Nothing here knows about the terminal.
+import ./clam { Tick }
 import ./false_alarms
 import ./game { Ending, Game }
-import ./player { Move, Shell }
+import ./player { Move }
 import ./replay { Replay }
 import ./tide { Tide }
 
@@ -9,7 +10,13 @@ part holding
 
 pub type Screen = title | waiting | feeding | results(Replay) | replay(Replay) | game_over(Ending)
 
-pub type App { pub readonly game: Game, pub readonly screen: Screen }
+pub type App {
+  pub readonly game: Game,
+  pub readonly screen: Screen,
+
+  // When Space was last pressed, if it has been since the tide began or resumed.
+  last_space: Tick? = none,
+}
   claim suits(@screen, @game.tide)
   claim if @screen is :results(playback) | :replay(playback) {
     playback.alarms == false_alarms.find(@game.tide)
@@ -32,12 +39,19 @@ pub const tick_time = 200ms
 const replay_tick_time = 100ms
 const seek_ticks = 5
 
+// A terminal can't tell a held key from fast taps, so Space counts as held until this many ticks
+// have run without it.
+const release_ticks = 2
+
 pub fn App.new(seed: u64) -> App { App { game: Game.new(seed), screen: :title } }
 
 // The keys that README.md lists for the shell.
-spec fn move_for(button: Button, shell: Shell) -> Move? {
-  match (button, shell) {
-    (:up, _) | (:space, :shut) => :open
+spec fn move_for(button: Button, state: App) -> Move? {
+  now = state.game.tide.now
+  is_too_soon = state.last_space is some(last) and now.tick < last + 2
+  match (button, now.player.shell) {
+    (:up, _) => :open
+    (:space, :shut) if not is_too_soon => :open
     (:down, _) | (:space, _) => :close
     else => none
   }
@@ -45,8 +59,7 @@ spec fn move_for(button: Button, shell: Shell) -> Move? {
 
 pub fn App.press(edit self, button: Button) {
   // A key moves the shell, begins a tide once the last has ended, or leaves the game alone.
-  claim if (old @screen) is :feeding
-      and move_for(button, old @game.tide.now.player.shell) is some(move) {
+  claim if (old @screen) is :feeding and move_for(button, old self) is some(move) {
     tide.has_made(old @game.tide, move, @game.tide)
   } else if (old @screen) is :replay(_) | :game_over(_) and @screen is :waiting {
     @game.tide.is_unplayed()
@@ -61,6 +74,17 @@ pub fn App.press(edit self, button: Button) {
     @game.tide.now.player.shell == :closing(4)
   }
 
+  // Every Space during a tide counts as the last one, but none from before it began or resumed.
+  claim if @screen is :feeding {
+    if (old @screen) is not :feeding {
+      @last_space is none
+    } else if button is :space {
+      @last_space == @game.tide.now.tick
+    } else {
+      @last_space == old @last_space
+    }
+  }
+
   // A new mark or a pause during a tide could give the water away.
   claim if (old @screen) is :feeding {
     @game.known_jumpy == old @game.known_jumpy
@@ -69,7 +93,10 @@ pub fn App.press(edit self, button: Button) {
 
   match @screen {
     :title => if button is :enter | :space { @screen = :waiting }
-    :waiting => if button is :enter | :space | :pause { @screen = :feeding }
+    :waiting => if button is :enter | :space | :pause {
+      @screen = :feeding
+      @last_space = none
+    }
     :feeding => @press_while_feeding(button)
 
     // Space does nothing here, since it may have been meant for the shell as the tide ended.
@@ -83,12 +110,20 @@ fn App.press_while_feeding(edit self, button: Button) {
   proved require @screen is :feeding
 
   match button {
-    :space => @game.make(if @game.tide.now.player.shell is :shut { :open } else { :close })
+    :space => {
+      wants_open = @game.tide.now.player.shell is :shut and not @is_space_held()
+      @game.make(if wants_open { :open } else { :close })
+      @last_space = @game.tide.now.tick
+    }
     :down => @game.make(:close)
     :up => @game.make(:open)
     :pause => @screen = :waiting
     :enter | :left | :right => {}
   }
+}
+
+fn App.is_space_held(self) -> Bool {
+  @last_space is some(last) and @game.tide.now.tick - last < release_ticks
 }
 
 fn App.press_in_replay(edit self, button: Button) {
@@ -129,6 +164,8 @@ pub fn App.tick(edit self) {
   } else {
     identical(@game, old @game)
   }
+
+  claim @last_space == old @last_space
 
   // The clock neither marks a clam nor changes the screen until the tide has ended.
   claim @game.known_jumpy == old @game.known_jumpy

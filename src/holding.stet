@@ -11,6 +11,12 @@ pub fn holding_space_protects(take state: App, ticks_between: [Bool]) -> Bool {
   state.press(:space)
   var ticks = 0
   for has_tick in ticks_between {
+    invariant state.screen is :feeding and state.last_space == state.game.tide.now.tick
+
+    // An open shell is one that the first press has just opened.
+    invariant if state.game.tide.now.player.shell is :open { ticks == 0 }
+    invariant player.ticks_from_shut(state.game.tide.now.player.shell) <= max(5 - ticks, 0)
+
     if has_tick {
       state.tick()
       ticks += 1

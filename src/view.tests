@@ -47,6 +47,12 @@ fn Sitting.wait(edit self, ticks: Int) {
   }
 }
 
+// Lets the tide run until this many of its ticks have, and then presses the keys.
+fn Sitting.press_after(edit self, tick: Int, keys: Str) {
+  @wait(tick - @state.game.tide.now.tick)
+  @press(keys)
+}
+
 const up = "\x1b[A"
 const down = "\x1b[B"
 const right = "\x1b[C"
@@ -90,6 +96,56 @@ test "holding Space protects the player, as holding the down arrow does" {
 
   expect sitting.shows("Food   9,") and sitting.shows("Harm   0,")
   expect sitting.shows("Missed 223 food") and sitting.shows("You have starved")
+}
+
+test "Space opens the shell two ticks after the last Space, even one that did nothing" {
+  var sitting = Sitting.feeding(3)
+  for tick in [5, 8, 9, 10] { sitting.press_after(tick, " ") }
+  sitting.wait(2)
+  expect sitting.shows("Shut tight") and sitting.shows(" 9 of 120")
+  sitting.press(" ")
+  expect sitting.shows("Open and feeding")
+  sitting.wait(1)
+  expect sitting.shows(" 10 of 120")
+}
+
+test "a quick second Space closes an open shell, and the up arrow never has to wait" {
+  var sitting = Sitting.feeding(3)
+  sitting.press_after(5, " ")
+  sitting.press_after(15, " ")
+  expect sitting.shows("Open and feeding")
+  sitting.press(" ")
+  expect sitting.shows("Closing")
+  sitting.wait(4)
+  expect sitting.shows("Shut tight") and sitting.shows(" 13 of 120")
+
+  sitting.press("  ")
+  for tick in [22, 23] { sitting.press_after(tick, " ") }
+  expect sitting.shows("Shut tight") and sitting.shows(" 17 of 120")
+  sitting.press(up)
+  expect sitting.shows("Open and feeding")
+}
+
+test "Spaces before a pause don't count, and nor does the one that ends it" {
+  var sitting = Sitting.feeding(3)
+  for tick in [5, 8, 9] { sitting.press_after(tick, " ") }
+  sitting.press("p ")
+  expect sitting.shows("Shut tight")
+  sitting.press(" ")
+  expect sitting.shows("Open and feeding")
+  sitting.wait(1)
+  expect sitting.shows(" 10 of 120")
+}
+
+test "a held Space keeps the shell shut when a terminal that was too small grows again" {
+  var sitting = Sitting.feeding(3)
+  for tick in 5..=10 { sitting.press_after(tick, " ") }
+  sitting.session.resize((79, 24))
+  sitting.wait(10)
+  sitting.session.resize((80, 24))
+  expect sitting.shows("Shut tight")
+  sitting.press(" ")
+  expect sitting.shows("Shut tight")
 }
 
 test "no key hurries a closing shell or holds back the clock" {
