@@ -269,6 +269,14 @@ test "a starved player gets results, a replay, the truth about the bed, and then
   expect sitting.shows(" 0 of 120 needed") and sitting.state.game.seed != 1
 }
 
+test "one Enter too many doesn't lose the score or the seed" {
+  var sitting = Sitting.feeding()
+  sitting.press(down)
+  sitting.wait(250)
+  sitting.press("\r".repeat(10))
+  expect sitting.shows("You ate 4 food in all.") and sitting.shows("--seed 1")
+}
+
 test "a poisoned player's tide ends early, and its replay plays to that moment" {
   var sitting = Sitting.replaying()
   while not sitting.shows("You have been poisoned") {
