@@ -33,7 +33,7 @@ spec fn suits(screen: Screen, current: Tide) -> Bool {
 }
 
 // What each of these means depends on the screen.
-pub type Button = space | enter | up | down | left | right | pause
+pub type Button = space | enter | up | down | left | right | pause | new_river
 
 pub const tick_time = 200ms
 const replay_tick_time = 100ms
@@ -65,6 +65,14 @@ pub fn App.press(edit self, button: Button) {
     @game.tide.is_unplayed()
   } else {
     identical(@game, old @game)
+  }
+
+  // Only asking for a new river leaves a game's last screen. That button does nothing anywhere
+  // else, so it can't have been meant for an earlier screen.
+  claim if (old @screen) is :game_over(_) and button is :new_river {
+    @screen is :waiting and @game.tide.level is :neap
+  } else if (old @screen) is :game_over(_) or button is :new_river {
+    identical(self, old self)
   }
 
   // However soon it follows another, Space starts to close an open shell.
@@ -118,7 +126,7 @@ fn App.press_while_feeding(edit self, button: Button) {
     :down => @game.make(:close)
     :up => @game.make(:open)
     :pause => @screen = :waiting
-    :enter | :left | :right => {}
+    :enter | :left | :right | :new_river => {}
   }
 }
 
@@ -135,6 +143,7 @@ fn App.press_in_replay(edit self, button: Button) {
     :up => playback.go_to_previous_alarm()
     :down => playback.go_to_next_alarm()
     :enter => @leave_replay()
+    :new_river => {}
   }
 }
 
@@ -170,6 +179,9 @@ pub fn App.tick(edit self) {
   // The clock neither marks a clam nor changes the screen until the tide has ended.
   claim @game.known_jumpy == old @game.known_jumpy
   claim if @game.tide.outcome() is none { @screen == old @screen }
+
+  // Nor does it ever take the score off the screen.
+  claim if (old @screen) is :game_over(_) { @screen == old @screen }
 
   if edit @screen is :replay(playback) { return playback.seek(1) }
   if @screen is :feeding {
