@@ -1,7 +1,7 @@
 # Notes
 
 ## Open questions
-- Should the last score be kept on show? Three quick presses of Enter skip the results, the replay and the game's end, and then that game's score and seed are gone.
+None.
 
 ## Rules that must always hold
 1. **Foul water comes from upstream.** It travels with the current, and never appears in midstream.
@@ -13,6 +13,7 @@
 7. **Every tide can be survived,** but not by staying shut, and no game is won by staying open.
 8. **If I hold Space during a tide, I end up shut,** and stay shut for as long as I hold it.
 9. **No Space is ever ignored while I'm open** in a running tide.
+10. **My score is all that I ate,** and it stays on the screen until I ask for a new river or quit.
 
 ## Other rules
 - A tick is 0.2 seconds, and a tide is 250 ticks. The replay runs at double speed.
@@ -32,4 +33,5 @@
 - The replay lists the two latest false alarms, with their copycats. If more than two start in one tick, it lists all of those in a shorter form.
 - A clam that has started a false alarm is marked `!` in later tides. All temperaments are shown when the game ends.
 - With `NO_COLOR`, the player's lane isn't lighter, though the first tide's hint calls it that.
+- Enter does nothing on the game's last screen, and `n` does nothing on any other.
 - While the terminal is too small, the game waits, and only quitting works. That isn't a pause, so the last Space still counts afterward, and holding it still keeps you shut.

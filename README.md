@@ -20,6 +20,8 @@ It needs a UTF-8 terminal of at least 80 by 24, with 16 colors or more, and save
 | Enter | begin or resume | go on |
 | q | quit | quit |
 
+When a game ends, its score and seed stay on the screen until you press `n` to try a new river, or `q` to quit.
+
 You can hold Space to stay shut. A terminal can't tell a held key from fast taps, so Space opens you only once two ticks (of 0.2 seconds each) have run since the last Space. That has three limits:
 - A second tap within two ticks won't open you. ↑ always opens a shut shell.
 - Holding needs more than five repeats a second.
@@ -38,6 +40,7 @@ The proofs don't rule out a crash or a hang. They reach from a button or a tick,
 - **The record.** Each scene follows from the one before by those rules, and playing on changes no earlier one.
 - **The false alarms.** Each one that's collected for the replay names a clam that snapped at that tick, of its own accord, in water that wasn't foul. None is left out, and its copycats are just the other clams that it shut.
 - **The murk.** Until a tide ends, paused or not, every character and color of the page depends only on the shells, which tide and tick it is, the `!` marks and what you've swallowed. No button or tick adds a mark during a tide, and no tick pauses it.
+- **The last screen.** No tick leaves it, and no button but the one for a new river, which does nothing on any other screen.
 - **The meters.** A meter's length is within one cell of its share. It's full only once its number is, and empty only at zero.
 - **The widths.** When foul water reaches you, it's three or more lanes wide there, or is so one tick before or after. In any one column, grit covers at most two lanes, side by side.
 - **Survival.** On every river, a player who could see five columns of water would win unharmed. Staying shut loses any tide, and staying open loses the game.

@@ -110,7 +110,11 @@ pub fn App.press(edit self, button: Button) {
     // Space does nothing here, since it may have been meant for the shell as the tide ended.
     :results(playback) => if button is :enter { @screen = :replay(playback) }
     :replay(_) => @press_in_replay(button)
-    :game_over(_) => if button is :enter { self = App { game: @game.another(), screen: :waiting } }
+
+    // Enter does nothing here, since it may have been meant for the results or the replay.
+    :game_over(_) => if button is :new_river {
+      self = App { game: @game.another(), screen: :waiting }
+    }
   }
 }
 

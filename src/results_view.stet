@@ -77,6 +77,6 @@ pub fn game_results(finished: Game, ending: Ending) -> Page {
     "To play this river again, start with --seed {finished.seed}",
     palette.faint,
   )
-  sheet.put_keys([("Enter", "try a new river"), ("q", "quit")])
+  sheet.put_keys([("n", "try a new river"), ("q", "quit")])
   sheet
 }

@@ -17,6 +17,7 @@ const buttons: List<(tui.Key, Button)> = [
   (:left, :left),
   (:right, :right),
   (:char('p'), :pause),
+  (:char('n'), :new_river),
 ]
 
 // This runs again after every key or timer, so the state may change only inside a handler.

@@ -265,7 +265,7 @@ test "a starved player gets results, a replay, the truth about the bed, and then
   expect sitting.shows("Replay at")
   sitting.press("\r")
   expect sitting.shows("You ate 4 food") and sitting.shows("Copycats") and sitting.shows("--seed 1")
-  sitting.press("\r")
+  sitting.press("n")
   expect sitting.shows(" 0 of 120 needed") and sitting.state.game.seed != 1
 }
 
@@ -275,6 +275,34 @@ test "one Enter too many doesn't lose the score or the seed" {
   sitting.wait(250)
   sitting.press("\r".repeat(10))
   expect sitting.shows("You ate 4 food in all.") and sitting.shows("--seed 1")
+  expect sitting.frame().text().lines()[23].trim() == "n try a new river   q quit"
+
+  sitting.press("n")
+  sitting.wait(5)
+  expect sitting.shows(" 0 of 120 needed") and sitting.shows("Enter begin")
+  (seed, waiting) = (sitting.state.game.seed, sitting.frame().runs())
+  sitting.press("n")
+  expect sitting.state.game.seed == seed and sitting.frame().runs() == waiting
+}
+
+test "n does nothing until the last screen, and there only n and q do anything" {
+  var sitting = Sitting.new()
+  while sitting.state.screen is not :game_over(_) {
+    before = sitting.frame().runs()
+    sitting.press("n")
+    expect sitting.frame().runs() == before
+    sitting.press(if sitting.state.screen is :feeding { down } else { "\r" })
+    sitting.wait(25)
+  }
+
+  score = sitting.frame().runs()
+  typed = List.filled_by(95, index => "{Char(u8(32 + index))}")
+  for key in typed + ["\r", "\t", up, down, left, right] {
+    if key == "n" or key == "q" { continue }
+    sitting.press(key)
+    sitting.wait(1)
+    expect sitting.frame().runs() == score and not sitting.session.has_quit()
+  }
 }
 
 test "a poisoned player's tide ends early, and its replay plays to that moment" {
