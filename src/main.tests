@@ -44,3 +44,18 @@ test "--seed chooses the river" with Env = FakeEnv { vars: Map(), arguments: ["-
   Stdin.after(61s, "q")
   expect main() == 0 and Stdout.out.contains("4242")
 }
+
+test "the first hint is the same with or without color" {
+  has_color = each(true, false)
+  vars: Map<Text, Text> =
+    Map.of_pairs([("TERM", "xterm-256color"), ("NO_COLOR", if has_color { "" } else { "1" })])
+  with Env = FakeEnv { vars } {
+    run_as_written()
+    Stdin.after(1s, "\r")
+    Stdin.after(2s, "q")
+    expect main() == 0
+  }
+
+  expect Stdout.out.contains("48;5;") == has_color
+  expect Stdout.out.contains("The water in your own lane is coming to you. Watch who shuts in it.")
+}
