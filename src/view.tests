@@ -1,6 +1,7 @@
 import colors { ColorSupport }
 import ./bed
 import ./false_alarms
+import ./game { Ending }
 import ./palette
 import ./playing { foresees_foul_water }
 import ./reading { as_shown }
@@ -51,6 +52,10 @@ fn Sitting.wait(edit self, ticks: Int) {
 fn Sitting.press_after(edit self, tick: Int, keys: Str) {
   @wait(tick - @state.game.tide.now.tick)
   @press(keys)
+}
+
+fn words_on(state: App) -> List<Text> {
+  page_for(state).frame.text().lower_ascii().words().map(word => "{word}")
 }
 
 const up = "\x1b[A"
@@ -351,6 +356,42 @@ test "no character of a whole game fades into its background, however few colors
       shown = as_shown(style, support)
       expect shown.color != shown.background
     }
+  }
+}
+
+// A terminal with no colors shows the same words, so they mustn't rely on one.
+test "no screen of a game that's won, starved or poisoned names a color or a shade" {
+  ending = each(Ending.all)
+  var state = App.new(1), words = Set<Text>()
+  loop {
+    words.extend(words_on(state))
+    if state.screen is :game_over(reached) {
+      expect reached == ending
+      break
+    }
+
+    if state.screen is not :feeding {
+      state.press(:enter)
+      continue
+    }
+
+    state.press(:pause)
+    words.extend(words_on(state))
+    state.press(:pause)
+    wants_shut = match ending {
+      :survived => foresees_foul_water(state.game.tide)
+      :starved => true
+      :poisoned => false
+    }
+
+    state.press(if wants_shut { :down } else { :up })
+    state.tick()
+  }
+
+  shades = "color colour shade tint highlight light dark bright dim pale bold faint"
+  colors = "black white gray grey red orange yellow green cyan blue purple magenta pink brown"
+  for stem in "{shades} {colors}".words() {
+    expect words.keys().filter(word => word.starts_with(stem)) == []
   }
 }
 
