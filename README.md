@@ -48,7 +48,7 @@ The proofs don't rule out a crash or a hang. They reach from a button or a tick,
 ## What's only tested
 - Turning keys into buttons, the clock, and putting the page on the terminal.
 - That each screen draws what it should. That includes the flecks' speed, the numbers that the meters are given, and the replay's water, timeline, tags and lists.
-- That the colors can be told apart on a terminal that has only 16 or 256.
+- That the colors can be told apart on a terminal that has only 16 or 256, and that no screen names a color.
 - That the false alarms are in order, and that none of them, and none of their copycats, is listed twice.
 - Laying out the bed, with its clams in the order of the alphabet, and choosing whom to mark with `!`.
 - The exact rules for how a tide and a game end, and adding up the score. Beginning the next tide is proved to keep your health and your score, but that Enter begins it is only tested.

@@ -26,7 +26,7 @@ pub fn waiting(felt: Senses) -> Page {
   (message, action) = if felt.sighting.tick > 0 {
     ("Paused.", "resume")
   } else if felt.known_jumpy.is_empty() {
-    ("The water in the lighter lane is coming to you. Watch who shuts in it.", "begin")
+    ("The water in your own lane is coming to you. Watch who shuts in it.", "begin")
   } else {
     ("You've washed into a new lane. Clams marked ! have cried wolf before.", "begin")
   }
