@@ -88,6 +88,7 @@ test "the shell closes slowly and opens at once, by Space or the arrows" {
 }
 
 test "holding Space protects the player, as holding the down arrow does" {
+  set_time_limit(120s)  // It draws the screen for each of some 1,400 repeats.
   key = each(" ", down)
   var sitting = Sitting.feeding(3)
   sitting.wait(5)
