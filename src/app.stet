@@ -75,6 +75,13 @@ pub fn App.press(edit self, button: Button) {
     identical(self, old self)
   }
 
+  // No button changes the score, until a new river starts it again from nothing.
+  claim if (old @screen) is :game_over(_) and button is :new_river {
+    @game.total_food() == 0
+  } else {
+    @game.total_food() == (old @game).total_food()
+  }
+
   // However soon it follows another, Space starts to close an open shell.
   claim if (old @screen) is :feeding
       and button is :space
@@ -179,6 +186,10 @@ pub fn App.tick(edit self) {
   }
 
   claim @last_space == old @last_space
+
+  // The score gains just what the player eats.
+  claim @game.total_food() - (old @game).total_food()
+    == @game.tide.now.player.food - old @game.tide.now.player.food
 
   // The clock neither marks a clam nor changes the screen until the tide has ended.
   claim @game.known_jumpy == old @game.known_jumpy

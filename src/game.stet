@@ -34,6 +34,7 @@ pub type Ending = survived | starved | poisoned
 
 pub fn Game.new(seed: u64) -> Game {
   claim result.tide.is_unplayed() and result.tide.health() == 40 and result.tide.level is :neap
+  claim result.total_food() == 0
 
   var rng = random.new(seed)
   clams = bed.settle(edit rng)

@@ -327,6 +327,43 @@ test "a poisoned player's tide ends early, and its replay plays to that moment" 
   expect sitting.shows("who was poisoned")
 }
 
+test "the last screen adds up the food of both tides of a player who never closes" {
+  var sitting = Sitting.feeding(3)
+  sitting.wait(250)
+  expect sitting.shows("Food   232,") and sitting.shows("Harm   18,")
+  sitting.press("\r\r\r")
+  sitting.wait(173)
+  expect sitting.shows("You have been poisoned") and sitting.shows("Food   151,")
+  expect sitting.state.game.tide.now.tick == 173
+  sitting.press("\r\r")
+  expect sitting.shows("You ate 383 food in all.")
+}
+
+type CarefulTides = Int where 0 <= it <= 5
+
+test "the score that's shown is every tick spent open in good water, however the game ends" (
+  seed: u64,
+  careful_tides: CarefulTides,
+  then_shuts: Bool,
+) {
+  var state = App.new(seed), eaten = 0
+  while state.screen is not :game_over(_) {
+    if state.screen is not :feeding {
+      state.press(:enter)
+      continue
+    }
+
+    is_careful = Int(state.game.tide.level) < careful_tides
+    wants_shut = if is_careful { foresees_foul_water(state.game.tide) } else { then_shuts }
+    state.press(if wants_shut { :down } else { :up })
+    was_shut = state.game.tide.now.player.shell is :shut
+    state.tick()
+    if not was_shut and state.game.tide.now.home_water() is not :foul { eaten += 1 }
+  }
+
+  expect page_for(state).frame.text().contains("You ate {eaten} food in all.")
+}
+
 test "every screen can be drawn, whatever is pressed and when" (
   seed: u64,
   steps: List<(Button, u8)>,
