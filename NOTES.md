@@ -31,7 +31,7 @@ None.
 - An alarm is judged as it starts, and is false if its starter's water wasn't foul then. It stays false, and tagged in the replay, even if foul water then reaches its starter.
 - A copycat that notices several alarms together, true or false, carries the one from the neighbor that's first in the alphabet. It keeps that alarm until it opens, even if another keeps it shut.
 - The replay lists the two latest false alarms, with their copycats. If more than two start in one tick, it lists all of those in a shorter form.
-- A clam that has started a false alarm is marked `!` in later tides. All temperaments are shown when the game ends.
+- A clam that has started a false alarm is marked `!` in every later tide of that game. All temperaments are shown when the game ends.
 - With `NO_COLOR`, the player's lane looks like the others, so no screen names a color or a shade.
 - Enter does nothing on the game's last screen, and `n` does nothing on any other.
 - While the terminal is too small, the game waits, and only quitting works. That isn't a pause, so the last Space still counts afterward, and holding it still keeps you shut.

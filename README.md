@@ -41,6 +41,7 @@ The proofs don't rule out a crash or a hang. They reach from a button or a tick,
 - **The false alarms.** Each one that's collected for the replay names a clam that snapped at that tick, of its own accord, in water that wasn't foul. None is left out, and its copycats are just the other clams that it shut.
 - **The murk.** Until a tide ends, paused or not, every character and color of the page depends only on the shells, which tide and tick it is, the `!` marks and what you've swallowed. No button or tick adds a mark during a tide, and no tick pauses it.
 - **The score.** It starts at 0 on each river, gains just the food of each tick, and carries over from tide to tide. No button changes it, apart from asking for a new river.
+- **The marks.** A river starts with no `!` marks, and none is removed until you ask for a new one. Beginning the next tide adds just the clams that started a false alarm in the last.
 - **The last screen.** No tick leaves it, and no button but the one for a new river, which does nothing on any other screen.
 - **The meters.** A meter's length is within one cell of its share. It's full only once its number is, and empty only at zero.
 - **The widths.** When foul water reaches you, it's three or more lanes wide there, or is so one tick before or after. In any one column, grit covers at most two lanes, side by side.
@@ -48,11 +49,11 @@ The proofs don't rule out a crash or a hang. They reach from a button or a tick,
 
 ## What's only tested
 - Turning keys into buttons, the clock, and putting the page on the terminal.
-- That each screen draws what it should. That includes the flecks' speed, the numbers that the meters are given, the score on the last screen, and the replay's water, timeline, tags and lists.
+- That each screen draws what it should. That includes the flecks' speed, the numbers that the meters are given, the `!` beside each marked clam, the score on the last screen, and the replay's water, timeline, tags and lists.
 - That the colors can be told apart on a terminal that has only 16 or 256, and that no screen names a color.
 - That the false alarms are in order, and that none of them, and none of their copycats, is listed twice.
-- Laying out the bed, with its clams in the order of the alphabet, and choosing whom to mark with `!`.
-- The exact rules for how a tide and a game end. Beginning the next tide is proved to keep your health and your score, but that Enter begins it is only tested.
+- Laying out the bed, with its clams in the order of the alphabet.
+- The exact rules for how a tide and a game end. Beginning the next tide is proved to keep your health and add the marks, but that Enter begins it is only tested.
 - That the shells are warning enough. On generated rivers, a player who knows the copycats and watches only shells wins unharmed. On 20 sample rivers, following the crowd loses.
 
 Indexes and ranges that the compiler can't prove are checked as the game runs, and so is the rule that the next tide begins only once you've been fed in this one.

@@ -75,11 +75,12 @@ pub fn App.press(edit self, button: Button) {
     identical(self, old self)
   }
 
-  // No button changes the score, until a new river starts it again from nothing.
+  // No button changes the score or removes a mark, until a new river starts both from nothing.
   claim if (old @screen) is :game_over(_) and button is :new_river {
-    @game.total_food() == 0
+    @game.total_food() == 0 and @game.known_jumpy.is_empty()
   } else {
     @game.total_food() == (old @game).total_food()
+      and every id in old @game.known_jumpy { @game.known_jumpy.has(id) }
   }
 
   // However soon it follows another, Space starts to close an open shell.

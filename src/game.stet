@@ -34,7 +34,7 @@ pub type Ending = survived | starved | poisoned
 
 pub fn Game.new(seed: u64) -> Game {
   claim result.tide.is_unplayed() and result.tide.health() == 40 and result.tide.level is :neap
-  claim result.total_food() == 0
+  claim result.total_food() == 0 and result.known_jumpy.is_empty()
 
   var rng = random.new(seed)
   clams = bed.settle(edit rng)
@@ -79,6 +79,13 @@ pub fn Game.begin_next_tide(edit self) {
 
   claim @tide.is_unplayed() and Int(@tide.level) == Int(old @tide.level) + 1
   claim @tide.health() == (old @tide).health() and @total_food() == (old self).total_food()
+
+  // Every mark is kept, and just the clams that started a false alarm in this tide gain one.
+  claim every id: ClamId {
+    @known_jumpy.has(id)
+      == ((old @known_jumpy).has(id)
+        or false_alarms.find(old @tide).any(alarm => alarm.starter == id))
+  }
 
   level = @tide.level.next() else panic("a game that hasn't ended has another tide")
   for alarm in false_alarms.find(@tide) { @known_jumpy.push_unique(alarm.starter) }

@@ -1,5 +1,6 @@
 import colors { ColorSupport }
 import ./bed
+import ./clam
 import ./false_alarms
 import ./game { Ending }
 import ./palette
@@ -56,6 +57,13 @@ fn Sitting.press_after(edit self, tick: Int, keys: Str) {
 
 fn words_on(state: App) -> List<Text> {
   page_for(state).frame.text().lower_ascii().words().map(word => "{word}")
+}
+
+// The initials of the clams that have a `!` on the page.
+fn marked_on(state: App) -> Text {
+  text = page_for(state).frame.text()
+  initials = List.filled_by(clam.count, id => "{bed.initial(id)}")
+  initials.filter(initial => text.contains("{initial}▆!")).join("")
 }
 
 const up = "\x1b[A"
@@ -259,6 +267,45 @@ test "after the replay, the next tide waits, with the culprits marked" {
   sitting.wait(3)
   expect sitting.shows("Morning tide, 2 of 5") and sitting.shows(" 0 of 135 needed")
   expect sitting.shows("{bed.initial(culprit)}▆!")
+}
+
+test "a clam stays marked all through every later tide, even if it starts no more false alarms" {
+  var state = App.new(3)
+  for marked in ["", "ADMO", "ADMOS", "ADMOSVX"] {
+    while state.screen is not :waiting { state.press(:enter) }
+    expect marked_on(state) == marked
+    state.press(:enter)
+    while state.screen is :feeding {
+      expect marked_on(state) == marked
+      state.press(if foresees_foul_water(state.game.tide) { :down } else { :up })
+      state.tick()
+    }
+
+    if state.game.tide.level is :morning {
+      starters = false_alarms.find(state.game.tide).map(alarm => bed.initial(alarm.starter))
+      expect not starters.has("A") and not starters.has("D")
+    }
+  }
+}
+
+test "each tide marks just the clams that the replays before it have blamed" (seed: u64) {
+  var state = App.new(seed), blamed = Set<Text>()
+  while state.screen is not :game_over(_) {
+    if state.screen is :feeding {
+      state.press(if foresees_foul_water(state.game.tide) { :down } else { :up })
+      state.tick()
+      continue
+    }
+
+    if state.screen is :waiting { expect marked_on(state) == blamed.keys().sorted().join("") }
+    if state.screen is :replay(playback) {
+      for alarm in playback.alarms { blamed.add(bed.initial(alarm.starter)) }
+    }
+
+    state.press(:enter)
+  }
+
+  expect state.game.tide.level is :storm
 }
 
 test "a starved player gets results, a replay, the truth about the bed, and then a new river" {
