@@ -67,6 +67,7 @@ pub fn find(tide: Tide) -> List<FalseAlarm> {
 
   var found = Map<Alarm, FalseAlarm>()
   for tick in 0..tide.now.tick + 1 {
+    // Every clam that a false alarm shut in an earlier scene has been collected.
     invariant every at in 0..tick {
       every one in tide.scene_at(at).clams { is_collected(found, one) }
     }
