@@ -6,6 +6,7 @@ import ./fairness { foul_before, is_foul, is_risky, risky_before }
 import ./false_alarms
 import ./player { Move }
 import ./river { Lane, Spot }
+import ./snaps { Tallies }
 import ./tide { Tide, water_is_as_planned }
 
 part survival
@@ -21,6 +22,9 @@ pub type Game {
 
   // The clams that the replays of earlier tides have caught starting a false alarm.
   pub readonly known_jumpy: List<ClamId> = [],
+
+  // The snaps of the tides that have ended. A running tide's would give its water away.
+  pub readonly tallies: Tallies = snaps.none_yet,
   earlier_food: Size = 0,
   bed: List<Clam>,
 
@@ -72,6 +76,7 @@ pub fn Game.step(edit self) {
   claim tide.has_stepped(old @tide, @tide)
 
   @tide.step()
+  if @tide.outcome() is not none { @tallies = snaps.added(@tallies, @tide) }
 }
 
 pub fn Game.begin_next_tide(edit self) {

@@ -90,3 +90,16 @@ test "the next tide has the same bed, a new lane, and what the last one left" {
   expect Set.of(game.known_jumpy)
     == Set.of(false_alarms.find(before.tide).map(alarm => alarm.starter))
 }
+
+test "a tide's snaps are added just once, at the tick that ends it" (seed: u64, is_careful: Bool) {
+  var game = Game.new(seed), expected = snaps.none_yet
+  while game.ending() is none {
+    if game.tide.outcome() is not none { game.begin_next_tide() }
+    expect game.tallies == expected
+    game.make(if is_careful and foresees_foul_water(game.tide) { :close } else { :open })
+    game.step()
+    if game.tide.outcome() is not none { expected = snaps.added(expected, game.tide) }
+  }
+
+  expect game.tallies == expected and game.another().tallies == snaps.none_yet
+}
