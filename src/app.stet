@@ -2,6 +2,7 @@
 import ./clam { Tick }
 import ./false_alarms
 import ./game { Ending, Game }
+import ./notebook { Notebook }
 import ./player { Move }
 import ./replay { Replay }
 import ./tide { Tide }
@@ -12,7 +13,10 @@ pub type Screen = title | waiting | feeding | results(Replay) | replay(Replay) |
 
 pub type App {
   pub readonly game: Game,
+
+  // While the notebook is open, this is the screen that closing it returns to.
   pub readonly screen: Screen,
+  pub readonly notebook: Notebook = Notebook.new(),
 
   // When Space was last pressed, if it has been since the tide began or resumed.
   last_space: Tick? = none,
@@ -33,7 +37,7 @@ spec fn suits(screen: Screen, current: Tide) -> Bool {
 }
 
 // What each of these means depends on the screen.
-pub type Button = space | enter | up | down | left | right | pause | new_river
+pub type Button = space | enter | up | down | left | right | pause | new_river | notebook
 
 pub const tick_time = 200ms
 const replay_tick_time = 100ms
@@ -104,9 +108,11 @@ pub fn App.press(edit self, button: Button) {
   // A new mark or a pause during a tide could give the water away.
   claim if (old @screen) is :feeding {
     @game.known_jumpy == old @game.known_jumpy
-      and @screen == if button is :pause { Screen.waiting } else { Screen.feeding }
+      and @screen == if button is :pause | :notebook { Screen.waiting } else { Screen.feeding }
   }
 
+  if @notebook.is_open() { return @press_in_notebook(button) }
+  if button is :notebook { return @open_notebook() }
   match @screen {
     :title => if button is :enter | :space { @screen = :waiting }
     :waiting => if button is :enter | :space | :pause {
@@ -138,7 +144,7 @@ fn App.press_while_feeding(edit self, button: Button) {
     :down => @game.make(:close)
     :up => @game.make(:open)
     :pause => @screen = :waiting
-    :enter | :left | :right | :new_river => {}
+    :enter | :left | :right | :new_river | :notebook => {}
   }
 }
 
@@ -155,7 +161,7 @@ fn App.press_in_replay(edit self, button: Button) {
     :up => playback.go_to_previous_alarm()
     :down => playback.go_to_next_alarm()
     :enter => @leave_replay()
-    :new_river => {}
+    :new_river | :notebook => {}
   }
 }
 
@@ -165,6 +171,26 @@ fn App.leave_replay(edit self) {
   } else {
     @game.begin_next_tide()
     @screen = :waiting
+  }
+}
+
+fn App.open_notebook(edit self) {
+  match edit @screen {
+    :title | :game_over(_) => return
+    :feeding => @screen = :waiting
+    :replay(playback) => playback.pause()
+
+    // The results' replay hasn't begun, and still plays when it does.
+    :waiting | :results(_) => {}
+  }
+
+  @notebook.open(@game.tide.now.home.lane)
+}
+
+fn App.press_in_notebook(edit self, button: Button) {
+  match button {
+    :notebook => @notebook.close()
+    :space | :enter | :up | :down | :left | :right | :pause | :new_river => {}
   }
 }
 
@@ -199,6 +225,7 @@ pub fn App.tick(edit self) {
   // Nor does it ever take the score off the screen.
   claim if (old @screen) is :game_over(_) { @screen == old @screen }
 
+  if @notebook.is_open() { return }
   if edit @screen is :replay(playback) { return playback.seek(1) }
   if @screen is :feeding {
     @game.step()

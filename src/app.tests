@@ -10,6 +10,7 @@ test "holding Space protects, whatever was pressed before" (
     if has_tick { state.tick() }
   }
 
+  if state.notebook.is_open() { state.press(:notebook) }
   while state.screen is not :feeding { state.press(:enter) }
   expect holding_space_protects(state, ticks_between + List.filled(250, true))
 }

@@ -1,7 +1,7 @@
 // Lays out the bed of neighbors, which stays the same for a whole game.
 import random { Rng }
 import ./clam { Clam, ClamId, Temperament }
-import ./river { Spot }
+import ./river { Lane, Spot }
 
 const spacing = 9
 const max_scatter = 2
@@ -15,6 +15,16 @@ pub fn name(id: ClamId) -> Str { names[id] }
 
 pub fn initial(id: ClamId) -> Str { names[id].first_bytes(1) }
 
+pub fn places_in(lane: Lane) -> Size {
+  if lane % 2 == 0 { 3 } else { 4 }
+}
+
+// Where a clam is in every bed. `index` counts along its lane from upstream.
+pub data Place { lane: Lane, index: Size } where index < places_in(lane)
+
+// Each pair of lanes holds seven clams.
+pub fn Place.id(self) -> ClamId { @lane * 7 / 2 + @index }
+
 // The lanes hold three and four clams by turns, staggered like bricks. The first of each lane is
 // never a copycat, so no foul water can reach the player without passing a clam that reacts to it.
 pub fn settle(edit rng: Rng) -> List<Clam> {
@@ -24,8 +34,8 @@ pub fn settle(edit rng: Rng) -> List<Clam> {
   var others = shuffled_temperaments(edit rng, reliable: 4, jumpy: 3, copycats: 10)
   var clams = List<Clam>()
   for lane in 0..river.lanes {
-    (first_column, places) = if lane % 2 == 0 { (6, 3) } else { (2, 4) }
-    for place in 0..places {
+    first_column = if lane % 2 == 0 { 6 } else { 2 }
+    for place in 0..places_in(lane) {
       column = first_column + place * spacing + rng.between(0, max_scatter)
       dealt = if place == 0 { leaders.pop() } else { others.pop() }
       temperament = dealt else panic("there's a temperament for each place")

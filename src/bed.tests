@@ -12,6 +12,13 @@ test "a bed has every temperament, and no lane is led by a copycat" (seed: u64) 
   }
 }
 
+test "the places are each lane's clams, from upstream" (seed: u64, lane: Lane) {
+  var rng = random.new(seed)
+  in_lane = settle(edit rng).filter(one => one.spot.lane == lane).sorted_by(one => one.spot.column)
+  expect in_lane.map(one => one.id)
+    == List.filled_by(places_in(lane), index => Place { lane, index }.id())
+}
+
 test "no two clams have the same initial" {
   expect Set.of(List.filled_by(clam.count, id => "{initial(id)}")).size == clam.count
 }

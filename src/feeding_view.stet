@@ -17,7 +17,7 @@ pub fn feeding(felt: Senses) -> Page {
   }
 
   action = if felt.sighting.shell is :shut { "open " } else { "close" }
-  sheet.put_keys([("Space", action), ("p", "pause"), ("q", "quit")])
+  sheet.put_keys([("Space", action), ("p", "pause"), ("Tab", "notebook"), ("q", "quit")])
   sheet
 }
 
@@ -32,7 +32,7 @@ pub fn waiting(felt: Senses) -> Page {
   }
 
   sheet.put_centered(panel_row, message, palette.bold(palette.snap))
-  sheet.put_keys([("Enter", action), ("q", "quit")])
+  sheet.put_keys([("Enter", action), ("Tab", "notebook"), ("q", "quit")])
   sheet
 }
 

@@ -27,6 +27,8 @@ pub fn Replay.play_or_pause(edit self) {
   @is_playing = not @is_playing
 }
 
+pub fn Replay.pause(edit self) { @is_playing = false }
+
 pub fn Replay.go_to_next_alarm(edit self) {
   if @alarms.first_where(alarm => alarm.tick > @tick) is some(next) { @pause_at(next.tick) }
 }

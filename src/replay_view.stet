@@ -37,6 +37,7 @@ pub fn show(tide: Tide, replay: Replay) -> Page {
     ("Space", if replay.is_playing { "pause" } else { "play " }),
     ("← →", "seek"),
     ("↑ ↓", "false alarms"),
+    ("Tab", "notes"),  // The whole word wouldn't fit.
     ("q", "quit"),
   ])
 

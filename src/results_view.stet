@@ -41,7 +41,7 @@ pub fn tide_results(finished: Tide, alarms: [FalseAlarm]) -> Page {
 
   sheet.put(margin, 11, "Who cried wolf", palette.bold(palette.false_alarm))
   for index, line in culprit_lines(alarms) { sheet.put(margin, 12 + index, line) }
-  sheet.put_keys([("Enter", "watch the replay"), ("q", "quit")])
+  sheet.put_keys([("Enter", "watch the replay"), ("Tab", "notebook"), ("q", "quit")])
   sheet
 }
 

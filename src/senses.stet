@@ -1,12 +1,15 @@
-// All that the player may know while a tide runs or waits. Its screens are drawn from this alone.
+// All that the player may know while a tide runs or waits. Its screens are drawn from this alone,
+// and so is the notebook.
 import ./clam { ClamId }
 import ./game { Game }
 import ./level { Level }
 import ./sighting { Sighting }
+import ./snaps { Tallies }
 
 pub data Senses {
   sighting: Sighting,
   known_jumpy: List<ClamId>,
+  tallies: Tallies,
   level: Level,
   ticks_left: Int,
   food: Size,
@@ -19,6 +22,7 @@ pub fn Senses.new(state: Game) -> Senses {
   Senses {
     sighting: Sighting.new(tide.now),
     known_jumpy: state.known_jumpy,
+    tallies: state.tallies,
     level: tide.level,
     ticks_left: tide.ticks_left(),
     food: tide.now.player.food,
@@ -32,6 +36,7 @@ pub fn Senses.new(state: Game) -> Senses {
 pub spec fn are_alike(a: Game, b: Game) -> Bool {
   sighting.has_same_shells(a.tide.now, b.tide.now)
     and a.known_jumpy == b.known_jumpy
+    and a.tallies == b.tallies
     and a.tide.level == b.tide.level
     and a.tide.now.player.food == b.tide.now.player.food
     and a.tide.health() == b.tide.health()

@@ -3,6 +3,7 @@ import extra/term_ui as ui
 import extra/tui
 import ./app { App, Button }
 import ./feeding_view
+import ./notebook_view
 import ./page { Page }
 import ./replay_view
 import ./results_view
@@ -18,6 +19,7 @@ const buttons: List<(tui.Key, Button)> = [
   (:right, :right),
   (:char('p'), :pause),
   (:char('n'), :new_river),
+  (:tab, :notebook),
 ]
 
 // This runs again after every key or timer, so the state may change only inside a handler.
@@ -44,6 +46,10 @@ fn play(edit state: App) {
 }
 
 fn page_for(state: App) -> Page {
+  if state.notebook.picked is some(picked) {
+    return notebook_view.show(Senses.new(state.game), picked)
+  }
+
   match state.screen {
     :title => title_view.show()
     :waiting => feeding_view.waiting(Senses.new(state.game))
@@ -57,7 +63,7 @@ fn page_for(state: App) -> Page {
 // Until a tide ends, the water can't change a character or a color of the page, except by shutting
 // a shell or by being swallowed.
 pub proof fn hides_the_water(a: App, b: App) {
-  require a.screen == b.screen and a.game.tide.outcome() is none
+  require a.screen == b.screen and a.notebook == b.notebook and a.game.tide.outcome() is none
   require senses.are_alike(a.game, b.game)
 
   claim if page_for(a) returns one and page_for(b) returns other { identical(one, other) }

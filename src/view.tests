@@ -6,6 +6,7 @@ import ./game { Ending }
 import ./palette
 import ./playing { foresees_foul_water }
 import ./reading { as_shown }
+import ./snaps
 
 // Plays the game by its keys, with no terminal.
 type Sitting { state: App, session: ui.Session }
@@ -66,10 +67,36 @@ fn marked_on(state: App) -> Text {
   initials.filter(initial => text.contains("{initial}▆!")).join("")
 }
 
+// The name, with its signs, that the notebook has in brackets.
+fn Sitting.picked(edit self) -> Text {
+  (_, rest) = @frame().text().cut('[')
+  "{(rest else panic("no clam is picked")).cut(']').0}"
+}
+
+// Reads the notebook lane by lane, as in "Dot! ▒3 :1 ~0".
+fn Sitting.entries(edit self) -> List<Text> {
+  expect @shows("Notebook")
+  @frame().text().lines()[2..16].chunks(2).list().flat_map(rows => {
+    titles = rows[0].words().filter(word => word != "YOU").map(word => word.trim_chars(brackets))
+    counts = rows[1].words().list().chunks(3).map(signs => signs.join(" "))
+    expect titles.size == counts.size
+    List.filled_by(titles.size, index => "{titles[index]} {counts[index]}")
+  })
+}
+
+fn Sitting.has_entries(edit self, wanted: [Str]) -> Bool {
+  entries = @entries()
+  wanted.all(entry => entries.has(entry))
+}
+
+const brackets = ascii_set("[]")
+const blank_entries = List.filled_by(clam.count, id => "{bed.name(id)} ▒0 :0 ~0")
+
 const up = "\x1b[A"
 const down = "\x1b[B"
 const right = "\x1b[C"
 const left = "\x1b[D"
+const tab = "\t"
 
 test "after the title, the tide waits for the player, and then brings five food a second" {
   var sitting = Sitting.new()
@@ -510,4 +537,125 @@ test "a whole game can be won from the keyboard" {
   }
 
   expect sitting.shows("Storm tide, 5 of 5") and sitting.shows("You are the last clam open!")
+}
+
+test "the notebook starts blank, laid out like the bed, and says how to read it" {
+  var sitting = Sitting.new(3)
+  sitting.press("\r{tab}")
+  expect sitting.entries() == blank_entries
+  lines = sitting.frame().text().lines()
+  expect List.filled_by(7, lane => lines[2 + 2 * lane].words().list().join(" ")) == [
+    "Ada Bo Cleo",
+    "Dot Ed Fay [Gus] YOU",
+    "Hal Ida Jo",
+    "Kit Lou Mo Ned",
+    "Opal Pip Quin",
+    "Rex Sal Tam Una",
+    "Vic Wes Xan",
+  ]
+
+  for words in [
+    "▒ foul", ": gritty", "~ clean", "! cried wolf", "only in foul water", "grit too", "any water",
+  ] {
+    expect sitting.shows(words)
+  }
+}
+
+test "the notebook stops a tide and a closing shell, and doesn't count that tide's snaps" {
+  var sitting = Sitting.feeding(3)
+  sitting.press_after(58, down)
+  sitting.press_after(60, tab)
+  so_far = snaps.added(snaps.none_yet, sitting.state.game.tide)
+  for id in [3, 10, 14] { expect so_far[id] != snaps.Tally {} }  // Dot, Kit and Opal
+  expect sitting.entries() == blank_entries
+
+  sitting.press(" \rpn{up}")
+  sitting.wait(10)
+  expect sitting.entries() == blank_entries
+  sitting.press(tab)
+  sitting.wait(10)
+  expect sitting.shows("Paused.") and sitting.shows(" 53 of 120") and sitting.shows("33 of 40")
+  now = sitting.state.game.tide.now
+  expect now.tick == 60 and now.player.shell == :closing(2)
+
+  sitting.press(each("p", " ", "\r"))
+  sitting.wait(1)
+  expect sitting.shows("Closing")
+  sitting.wait(1)
+  expect sitting.shows("Shut tight") and sitting.shows(" 55 of 120")
+}
+
+test "a tide's snaps are in the notebook from its results on, and its marks from the next tide" {
+  var sitting = Sitting.feeding(3)
+  sitting.wait(250)
+  results = sitting.frame().runs()
+  sitting.press(tab)
+  first = sitting.entries()
+  expect sitting.has_entries(["Bo ▒0 :0 ~0", "Dot ▒3 :1 ~0", "Fay ▒3 :0 ~0"])
+  expect sitting.has_entries(["Gus ▒0 :0 ~6", "Jo ▒0 :1 ~5", "Mo ▒3 :3 ~0"])
+  expect not first.any(entry => entry.contains("!"))
+  sitting.press(tab)
+  expect sitting.frame().runs() == results
+
+  sitting.press("\r")
+  sitting.wait(1)
+  sitting.session.advance(100ms)
+  expect sitting.shows("Replay at 0.4s")
+  sitting.press(tab)
+  sitting.wait(10)
+  expect sitting.entries() == first
+  sitting.press(tab)
+  sitting.wait(10)
+  expect sitting.shows("Replay paused at 0.4s")
+  sitting.press(" ")
+  expect sitting.shows("Replay at 0.4s")
+
+  sitting.press("\r")
+  for tick in [0, 100] {
+    sitting.press_after(tick, tab)
+    entries = sitting.entries()
+    expect entries.map(entry => entry.replace("!", "")) == first and sitting.picked() == "Ned"
+    expect entries.filter_map(entry => entry.cut(' ').0.strip_suffix("!"))
+      == ["Ada", "Dot", "Mo", "Opal"]
+    sitting.press("{tab}\r")
+  }
+
+  sitting.wait(73)
+  expect sitting.shows("You have been poisoned") and sitting.state.game.tide.now.tick == 173
+  sitting.press(tab)
+  expect sitting.has_entries(["Bo ▒2 :0 ~0", "Dot! ▒6 :1 ~0", "Gus ▒0 :0 ~10", "Opal! ▒1 :5 ~0"])
+}
+
+test "the notebook adds up two whole tides" {
+  var sitting = Sitting.new(3)
+  while sitting.state.game.tide.level is not :evening {
+    sitting.state.press(:enter)
+    sitting.state.press(if foresees_foul_water(sitting.state.game.tide) { :down } else { :up })
+    sitting.state.tick()
+  }
+
+  sitting.press(tab)
+  expect sitting.has_entries(["Bo ▒4 :0 ~0", "Dot! ▒8 :1 ~0", "Gus ▒0 :0 ~12", "Opal! ▒1 :5 ~0"])
+}
+
+test "Tab opens the notebook on just the screens that list it, and comes back to each" {
+  var sitting = Sitting.new(), works = List<Bool>()
+
+  // The title, waiting, feeding, paused, the results, the replay at its end, and the last screen.
+  for keys in ["", "\r", "\r{down}", "p", "p", "\r", "\r"] {
+    sitting.press(keys)
+    if sitting.state.screen is :feeding and works.size > 2 { sitting.wait(250) }
+    if sitting.state.screen is :replay(_) { sitting.wait(250) }
+    (before, was_feeding) = (sitting.frame().runs(), sitting.state.screen is :feeding)
+    is_listed = sitting.shows("Tab note")
+    expect sitting.shows("q quit")
+    sitting.press(tab)
+    expect sitting.shows("Notebook") == is_listed and sitting.shows("Tab close") == is_listed
+    works.push(is_listed)
+    sitting.press(tab)
+    if was_feeding { sitting.press("p") }
+    expect sitting.frame().runs() == before
+  }
+
+  expect works == [false, true, true, true, true, true, false]
 }

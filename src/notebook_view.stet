@@ -1,0 +1,77 @@
+// The notebook: each clam's record, laid out like the bed.
+import extra/tui { Style }
+import ./bed { Place }
+import ./page { Page, panel_row }
+import ./palette
+import ./river { Lane }
+import ./river_view
+import ./senses { Senses }
+import ./snaps { Tally }
+
+const margin = 2
+
+// There's room for three digits in each count, which is more than a game has snaps for.
+const entry_width = 17
+
+pub fn show(felt: Senses, picked: Place) -> Page {
+  var sheet = Page.new()
+  sheet.put_header(felt.level.heading(), "Notebook, with upstream on the left")
+  sheet.put(1, 1, "▄".repeat(river_view.width), palette.ink(palette.bank))
+  sheet.put(1, panel_row - 1, "▀".repeat(river_view.width), palette.ink(palette.bank))
+  for lane in 0..river.lanes { put_lane(edit sheet, felt, lane, picked) }
+  put_legend(edit sheet)
+  sheet.put_keys([("Tab", "close"), ("q", "quit")])
+  sheet
+}
+
+fn put_lane(edit sheet: Page, felt: Senses, lane: Lane, picked: Place) {
+  row = 2 + 2 * lane
+  is_home = lane == felt.sighting.home.lane
+  paper = Style {
+    ..palette.plain,
+    background: if is_home { palette.home_lane } else { palette.murk },
+  }
+
+  for y in [row, row + 1] { sheet.put(1, y, " ".repeat(river_view.width), paper) }
+  if is_home {
+    sheet.put(page.width - 7, row, "YOU", Style { ..palette.bold(palette.you), reverse: true })
+  }
+
+  // The shorter lanes are staggered, as they are on the river.
+  stagger = (bed.places_in(1) - bed.places_in(lane)) * entry_width / 2
+  for index in 0..bed.places_in(lane) {
+    place = Place { lane, index }
+    id = place.id()
+    column = margin + stagger + index * entry_width
+    title = "{bed.name(id)}{if felt.known_jumpy.has(id) { "!" } else { "" }}"
+    if place == picked {
+      sheet.put(column, row, "[{title}]", Style { ..palette.bold(palette.snap), reverse: true })
+    } else {
+      sheet.put(column + 1, row, title, Style { ..paper, bold: true })
+    }
+
+    sheet.put(column + 1, row + 1, counts(felt.tallies[id]), paper)
+  }
+}
+
+fn counts(tally: Tally) -> Text { "▒{tally.foul} :{tally.gritty} ~{tally.clean}" }
+
+fn put_legend(edit sheet: Page) {
+  sheet.put(
+    margin,
+    panel_row,
+    "How often each snapped shut in finished tides, by the water in its own cell:",
+  )
+  sheet.put(margin, panel_row + 1, "▒ foul", palette.ink(palette.foul))
+  sheet.put(margin + 9, panel_row + 1, ": gritty", palette.ink(palette.grit))
+  sheet.put(margin + 20, panel_row + 1, "~ clean")
+  sheet.put(
+    margin + 30,
+    panel_row + 1,
+    "! cried wolf in an earlier tide",
+    palette.ink(palette.false_alarm),
+  )
+  sheet.put(margin, panel_row + 2, "A reliable clam snaps only in foul water,")
+  sheet.put(margin, panel_row + 3, "a jumpy one in grit too,")
+  sheet.put(margin, panel_row + 4, "and a copycat in any water.")
+}
