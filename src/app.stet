@@ -190,7 +190,11 @@ fn App.open_notebook(edit self) {
 fn App.press_in_notebook(edit self, button: Button) {
   match button {
     :notebook => @notebook.close()
-    :space | :enter | :up | :down | :left | :right | :pause | :new_river => {}
+    :left => @notebook.move_along(-1)
+    :right => @notebook.move_along(1)
+    :up => @notebook.move_across(-1)
+    :down => @notebook.move_across(1)
+    :space | :enter | :pause | :new_river => {}
   }
 }
 

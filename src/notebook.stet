@@ -17,3 +17,19 @@ pub fn Notebook.open(edit self, home: Lane) {
 }
 
 pub fn Notebook.close(edit self) { @picked = none }
+
+// Moves the pick downstream, or upstream if `places` is negative, and stops at the lane's end.
+pub fn Notebook.move_along(edit self, places: Int) {
+  from = @picked else panic("the notebook is open")
+  @picked = nearest_place(from.lane, from.index + places)
+}
+
+// Moves the pick down the page, or up if `lanes` is negative, and stops at the bank.
+pub fn Notebook.move_across(edit self, lanes: Int) {
+  from = @picked else panic("the notebook is open")
+  @picked = nearest_place((from.lane + lanes).clamp(0, river.lanes - 1), from.index)
+}
+
+fn nearest_place(lane: Lane, index: Int) -> Place {
+  Place { lane, index: index.clamp(0, bed.places_in(lane) - 1) }
+}

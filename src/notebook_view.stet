@@ -20,7 +20,7 @@ pub fn show(felt: Senses, picked: Place) -> Page {
   sheet.put(1, panel_row - 1, "▀".repeat(river_view.width), palette.ink(palette.bank))
   for lane in 0..river.lanes { put_lane(edit sheet, felt, lane, picked) }
   put_legend(edit sheet)
-  sheet.put_keys([("Tab", "close"), ("q", "quit")])
+  sheet.put_keys([("← → ↑ ↓", "pick"), ("Tab", "close"), ("q", "quit")])
   sheet
 }
 

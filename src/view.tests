@@ -659,3 +659,19 @@ test "Tab opens the notebook on just the screens that list it, and comes back to
 
   expect works == [false, true, true, true, true, true, false]
 }
+
+test "the arrows pick a clam, and the notebook reopens on the nearest" {
+  var sitting = Sitting.new(3)
+  sitting.press("\r{tab}")
+  var picks: List<Text> = [sitting.picked()]
+  for key in [right, up, up, down, down, left, left, left] {
+    sitting.press(key)
+    picks.push(sitting.picked())
+  }
+
+  expect picks.join(" ") == "Gus Gus Cleo Cleo Fay Jo Ida Hal Hal"
+  sitting.press("{tab}{tab}")
+  expect sitting.picked() == "Gus"
+  sitting.press(down.repeat(10))
+  expect sitting.picked() == "Xan"
+}
