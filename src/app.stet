@@ -1,5 +1,5 @@
 // Which screen the player is on, and what they can do there. Nothing here knows about the terminal.
-import ./clam { Tick }
+import ./clam { Temperament, Tick }
 import ./false_alarms
 import ./game { Ending, Game }
 import ./notebook { Notebook }
@@ -37,7 +37,18 @@ spec fn suits(screen: Screen, current: Tide) -> Bool {
 }
 
 // What each of these means depends on the screen.
-pub type Button = space | enter | up | down | left | right | pause | new_river | notebook
+pub type Button =
+  | space
+  | enter
+  | up
+  | down
+  | left
+  | right
+  | pause
+  | new_river
+  | notebook
+  | guess(Temperament)
+  | rub_out
 
 pub const tick_time = 200ms
 const replay_tick_time = 100ms
@@ -144,7 +155,7 @@ fn App.press_while_feeding(edit self, button: Button) {
     :down => @game.make(:close)
     :up => @game.make(:open)
     :pause => @screen = :waiting
-    :enter | :left | :right | :new_river | :notebook => {}
+    :enter | :left | :right | :new_river | :notebook | :guess(_) | :rub_out => {}
   }
 }
 
@@ -161,7 +172,7 @@ fn App.press_in_replay(edit self, button: Button) {
     :up => playback.go_to_previous_alarm()
     :down => playback.go_to_next_alarm()
     :enter => @leave_replay()
-    :new_river | :notebook => {}
+    :new_river | :notebook | :guess(_) | :rub_out => {}
   }
 }
 
@@ -194,6 +205,8 @@ fn App.press_in_notebook(edit self, button: Button) {
     :right => @notebook.move_along(1)
     :up => @notebook.move_across(-1)
     :down => @notebook.move_across(1)
+    :guess(kind) => @notebook.write(kind)
+    :rub_out => @notebook.write(none)
     :space | :enter | :pause | :new_river => {}
   }
 }

@@ -2,14 +2,15 @@
 import ./app
 import ./game
 import ./inflow
+import ./notebook { Guesses }
 import ./page { Page, panel_row }
 import ./palette
 import ./river_view
 import ./senses { Senses }
 import ./sighting { Sighting }
 
-pub fn feeding(felt: Senses) -> Page {
-  var sheet = river_and_meters(felt)
+pub fn feeding(felt: Senses, guesses: Guesses) -> Page {
+  var sheet = river_and_meters(felt, guesses)
   if felt.is_hurting {
     sheet.put_centered(panel_row, "FOUL WATER! It burns!", palette.bold(palette.harm))
   } else {
@@ -21,8 +22,8 @@ pub fn feeding(felt: Senses) -> Page {
   sheet
 }
 
-pub fn waiting(felt: Senses) -> Page {
-  var sheet = river_and_meters(felt)
+pub fn waiting(felt: Senses, guesses: Guesses) -> Page {
+  var sheet = river_and_meters(felt, guesses)
   (message, action) = if felt.sighting.tick > 0 {
     ("Paused.", "resume")
   } else if felt.known_jumpy.is_empty() {
@@ -46,10 +47,10 @@ fn status(seen: Sighting) -> Str {
   }
 }
 
-fn river_and_meters(felt: Senses) -> Page {
+fn river_and_meters(felt: Senses, guesses: Guesses) -> Page {
   var sheet = Page.new()
   sheet.put_header(felt.level.heading(), "current → → →")
-  sheet.put_river(river_view.murky(felt.sighting, felt.known_jumpy, felt.is_hurting))
+  sheet.put_river(river_view.murky(felt.sighting, felt.known_jumpy, guesses, felt.is_hurting))
 
   food = felt.food
   needed = felt.level.food_needed

@@ -1,8 +1,16 @@
 // The player's side of the notebook. It's kept apart from the game, so it can't change the river.
 import ./bed { Place }
+import ./clam { Temperament }
 import ./river { Lane }
 
+// What the player takes each clam to be, in the order of the bed.
+pub type Guesses = [Temperament?; clam.count]
+
+pub const no_guesses: Guesses = [none; clam.count]
+
 pub type Notebook {
+  pub readonly guesses: Guesses = no_guesses,
+
   // A clam is picked just while the notebook is open.
   pub readonly picked: Place? = none,
 }
@@ -17,6 +25,12 @@ pub fn Notebook.open(edit self, home: Lane) {
 }
 
 pub fn Notebook.close(edit self) { @picked = none }
+
+// Replaces the picked clam's guess, or rubs it out if `guess` is none.
+pub fn Notebook.write(edit self, guess: Temperament?) {
+  place = @picked else panic("the notebook is open")
+  @guesses[place.id()] = guess
+}
 
 // Moves the pick downstream, or upstream if `places` is negative, and stops at the lane's end.
 pub fn Notebook.move_along(edit self, places: Int) {

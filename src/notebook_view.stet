@@ -1,6 +1,8 @@
 // The notebook: each clam's record, laid out like the bed.
 import extra/tui { Style }
 import ./bed { Place }
+import ./clam { Temperament }
+import ./notebook { Guesses }
 import ./page { Page, panel_row }
 import ./palette
 import ./river { Lane }
@@ -13,18 +15,30 @@ const margin = 2
 // There's room for three digits in each count, which is more than a game has snaps for.
 const entry_width = 17
 
-pub fn show(felt: Senses, picked: Place) -> Page {
+const habits: List<(Text, Temperament, Text)> = [
+  ("r", :reliable, "A reliable clam snaps only in foul water,"),
+  ("j", :jumpy, "a jumpy one in grit too,"),
+  ("c", :copycat, "and a copycat in any water."),
+]
+
+pub fn show(felt: Senses, guesses: Guesses, picked: Place) -> Page {
   var sheet = Page.new()
   sheet.put_header(felt.level.heading(), "Notebook, with upstream on the left")
   sheet.put(1, 1, "▄".repeat(river_view.width), palette.ink(palette.bank))
   sheet.put(1, panel_row - 1, "▀".repeat(river_view.width), palette.ink(palette.bank))
-  for lane in 0..river.lanes { put_lane(edit sheet, felt, lane, picked) }
+  for lane in 0..river.lanes { put_lane(edit sheet, felt, guesses, lane, picked) }
   put_legend(edit sheet)
-  sheet.put_keys([("← → ↑ ↓", "pick"), ("Tab", "close"), ("q", "quit")])
+  sheet.put_keys([
+    ("← → ↑ ↓", "pick"),
+    ("r j c", "guess"),
+    ("x", "rub out"),
+    ("Tab", "close"),
+    ("q", "quit"),
+  ])
   sheet
 }
 
-fn put_lane(edit sheet: Page, felt: Senses, lane: Lane, picked: Place) {
+fn put_lane(edit sheet: Page, felt: Senses, guesses: Guesses, lane: Lane, picked: Place) {
   row = 2 + 2 * lane
   is_home = lane == felt.sighting.home.lane
   paper = Style {
@@ -43,7 +57,8 @@ fn put_lane(edit sheet: Page, felt: Senses, lane: Lane, picked: Place) {
     place = Place { lane, index }
     id = place.id()
     column = margin + stagger + index * entry_width
-    title = "{bed.name(id)}{if felt.known_jumpy.has(id) { "!" } else { "" }}"
+    mark = if felt.known_jumpy.has(id) { "!" } else { "" }
+    title = "{bed.name(id)}{mark}{river_view.sign_of(guesses[id])}"
     if place == picked {
       sheet.put(column, row, "[{title}]", Style { ..palette.bold(palette.snap), reverse: true })
     } else {
@@ -71,7 +86,10 @@ fn put_legend(edit sheet: Page) {
     "! cried wolf in an earlier tide",
     palette.ink(palette.false_alarm),
   )
-  sheet.put(margin, panel_row + 2, "A reliable clam snaps only in foul water,")
-  sheet.put(margin, panel_row + 3, "a jumpy one in grit too,")
-  sheet.put(margin, panel_row + 4, "and a copycat in any water.")
+  for index, (key, kind, habit) in habits {
+    row = panel_row + 2 + index
+    sheet.put(margin, row, habit)
+    sheet.put(margin + 47, row, key, palette.bold(palette.snap))
+    sheet.put(margin + 49, row, "guesses {river_view.sign_of(kind)} for {kind.name}", palette.faint)
+  }
 }

@@ -2,7 +2,8 @@
 import random
 import extra/tui { Color, Frame, Style }
 import ./bed
-import ./clam { ClamId }
+import ./clam { ClamId, Temperament }
+import ./notebook { Guesses }
 import ./palette
 import ./player { Shell }
 import ./river { River, Spot }
@@ -36,16 +37,30 @@ table color_of(look: Look) -> Color {
   :shut     => palette.shut_shell
 }
 
+pub table sign_of(guess: Temperament?) -> Str {
+  some(:reliable) => "+"
+  some(:jumpy)    => "?"
+  some(:copycat)  => "="
+  none            => ""
+}
+
 // `water` is what the picture shows, which during a tide is a clean river.
 type Picture { frame: Frame, sighting: Sighting, water: River }
 
-// Draws the river as the player sees it. Clams in `known_jumpy` are marked.
-pub fn murky(sighting: Sighting, known_jumpy: [ClamId], is_hurting: Bool) -> Frame {
+// Draws the river as the player sees it. Clams in `known_jumpy` are marked, and the player's
+// guesses come after the marks.
+pub fn murky(
+  sighting: Sighting,
+  known_jumpy: [ClamId],
+  guesses: Guesses,
+  is_hurting: Bool,
+) -> Frame {
   var picture = Picture.new(sighting, River.new(), is_hurting)
   for neighbor in sighting.neighbors {
-    if known_jumpy.has(neighbor.id) {
-      picture.put(x_of(neighbor.spot) + 3, y_of(neighbor.spot) + 1, "!", palette.false_alarm)
-    }
+    (x, y) = (x_of(neighbor.spot) + 3, y_of(neighbor.spot) + 1)
+    mark = if known_jumpy.has(neighbor.id) { "!" } else { "" }
+    picture.put(x, y, mark, palette.false_alarm)
+    picture.put(x + mark.size, y, sign_of(guesses[neighbor.id]), palette.you)
   }
 
   picture.frame

@@ -1,22 +1,40 @@
+import ./notebook { no_guesses }
 import ./playing { new_tide, played }
 import ./reading { as_shown, cells_of, text_at }
 
 test "every clam is drawn whole, with its initial" (seed: u64, home: river.Lane) {
-  text = murky(Sighting.new(new_tide(seed, home: home).now), [], false).text()
+  text = murky(Sighting.new(new_tide(seed, home: home).now), [], no_guesses, false).text()
   for id in 0..clam.count { expect text.count("▂▂▃{bed.initial(id)}▆") == 1 }
   expect text.lines()[2 + 2 * home].contains("▂▂▃YOU▆")
 }
 
 test "only the clams that are known to be jumpy are marked" {
-  text = murky(Sighting.new(new_tide(1).now), [2], false).text()
+  text = murky(Sighting.new(new_tide(1).now), [2], no_guesses, false).text()
   expect text.contains("▂▂▃C▆!") and text.count("!") == 1
+}
+
+test "each guess is beside its own clam and after its mark, and hides no shell" (
+  seed: u64,
+  home: river.Lane,
+  known_jumpy: List<ClamId>,
+  guesses: Guesses,
+) {
+  text = murky(Sighting.new(new_tide(seed, home: home).now), known_jumpy, guesses, false).text()
+  for id, guess in guesses {
+    mark = if known_jumpy.has(id) { "!" } else { "" }
+    expect text.contains("▂▂▃{bed.initial(id)}▆{mark}{sign_of(guess)}")
+  }
+
+  expect text.count("+") + text.count("?") + text.count("=")
+    == guesses.count(guess => guess is not none)
+  expect text.contains("▂▂▃YOU▆")
 }
 
 test "all through a tide, the shells show and the water doesn't" {
   tide = played(new_tide(1, :storm), _ => true)
   for tick in 4..=250 {
     scene = tide.scene_at(tick)
-    text = murky(Sighting.new(scene), [], false).text()
+    text = murky(Sighting.new(scene), [], no_guesses, false).text()
     expect text.contains("▄▆█YOU▆") and not text.contains("▒") and not text.contains(":")
     for one in scene.clams {
       expect text.contains("▄▆█{bed.initial(one.id)}▆") == (one.pose is :shut(_))
@@ -43,7 +61,7 @@ test "the replay shows the water that was in each cell, wherever no clam hides i
 
 fn empty_river(tick: clam.Tick, home: river.Lane) -> Frame {
   spot = Spot { column: scene.home_column, lane: home }
-  murky(Sighting { tick, neighbors: [], home: spot, shell: :open }, [], false)
+  murky(Sighting { tick, neighbors: [], home: spot, shell: :open }, [], no_guesses, false)
 }
 
 test "the flecks move as the water does, one cell each tick" (tick: u8) {

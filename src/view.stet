@@ -20,6 +20,10 @@ const buttons: List<(tui.Key, Button)> = [
   (:char('p'), :pause),
   (:char('n'), :new_river),
   (:tab, :notebook),
+  (:char('r'), :guess(:reliable)),
+  (:char('j'), :guess(:jumpy)),
+  (:char('c'), :guess(:copycat)),
+  (:char('x'), :rub_out),
 ]
 
 // This runs again after every key or timer, so the state may change only inside a handler.
@@ -46,14 +50,15 @@ fn play(edit state: App) {
 }
 
 fn page_for(state: App) -> Page {
+  guesses = state.notebook.guesses
   if state.notebook.picked is some(picked) {
-    return notebook_view.show(Senses.new(state.game), picked)
+    return notebook_view.show(Senses.new(state.game), guesses, picked)
   }
 
   match state.screen {
     :title => title_view.show()
-    :waiting => feeding_view.waiting(Senses.new(state.game))
-    :feeding => feeding_view.feeding(Senses.new(state.game))
+    :waiting => feeding_view.waiting(Senses.new(state.game), guesses)
+    :feeding => feeding_view.feeding(Senses.new(state.game), guesses)
     :results(playback) => results_view.tide_results(state.game.tide, playback.alarms)
     :replay(playback) => replay_view.show(state.game.tide, playback)
     :game_over(ending) => results_view.game_results(state.game, ending)

@@ -675,3 +675,56 @@ test "the arrows pick a clam, and the notebook reopens on the nearest" {
   sitting.press(down.repeat(10))
   expect sitting.picked() == "Xan"
 }
+
+// Guesses that Gus is a copycat, and that Fay and Dot are reliable.
+const three_guesses = "{tab}c{left}jr{left}jx{left}r{tab}"
+
+test "guesses show in the notebook and on the river, in this tide and the next" {
+  var sitting = Sitting.new(3)
+  sitting.press("\r{three_guesses}")
+  for keys in ["", "\rx", "pj", "{tab}{tab}p"] {
+    sitting.press(keys)
+    expect sitting.shows("G▆=") and sitting.shows("F▆+") and sitting.shows("D▆+")
+    expect sitting.frame().text().char_list().count(char => char is '+' | '?' | '=') == 3
+  }
+
+  sitting.wait(250)
+  expect sitting.shows("Food   232,") and sitting.shows("Harm   18,")
+  sitting.press("\r\r")
+  expect sitting.shows("D▆!+")
+  sitting.press("{tab}j")
+  expect sitting.has_entries(["Dot!+ ▒3 :1 ~0", "Fay+ ▒3 :0 ~0", "Gus= ▒0 :0 ~6"])
+  expect sitting.picked() == "Ned?"
+  expect sitting.shows("r guesses + for reliable") and sitting.shows("j guesses ? for jumpy")
+  expect sitting.shows("c guesses = for copycat")
+    and sitting.shows("x rub out   Tab close   q quit")
+}
+
+test "guesses don't show in the replay" {
+  var plain = Sitting.replaying(), guessed = Sitting.replaying()
+  plain.press("p")
+  guessed.press(three_guesses)
+  for _ in 0..50 {
+    expect guessed.frame().runs() == plain.frame().runs()
+    plain.press(right)
+    guessed.press(right)
+  }
+}
+
+test "in the notebook, only its own keys and q do anything" {
+  var sitting = Sitting.feeding()
+  (ticks, keys) = each((10, ""), (250, ""), (250, "\r"))
+  sitting.wait(ticks)
+  sitting.press("{keys}{tab}")
+  (shown, now, screen) = (sitting.frame().runs(), sitting.state.game.tide.now, sitting.state.screen)
+  for key in List.filled_by(95, index => "{Char(u8(32 + index))}") + ["\r"] {
+    if "qrjcx".contains(key) { continue }
+    sitting.press(key)
+    sitting.wait(1)
+    expect sitting.frame().runs() == shown
+    expect sitting.state.screen == screen and sitting.state.game.tide.now == now
+  }
+
+  sitting.press("q")
+  expect sitting.session.has_quit()
+}
