@@ -1,10 +1,12 @@
 // The results of a tide, and of the whole game.
 import ./bed
-import ./clam { Temperament }
+import ./clam { Clam, Temperament }
 import ./false_alarms { FalseAlarm }
 import ./game { Ending, Game }
+import ./notebook { Guesses }
 import ./page { Page }
 import ./palette
+import ./river_view
 import ./tide { Outcome, Tide }
 
 table outcome_line(outcome: Outcome) -> Str {
@@ -57,7 +59,7 @@ fn culprit_lines(alarms: [FalseAlarm]) -> List<Text> {
   })
 }
 
-pub fn game_results(finished: Game, ending: Ending) -> Page {
+pub fn game_results(finished: Game, guesses: Guesses, ending: Ending) -> Page {
   var sheet = Page.new()
   sheet.put_header(finished.tide.level.heading(), "")
   color = if ending is :survived { palette.food } else { palette.harm }
@@ -68,8 +70,11 @@ pub fn game_results(finished: Game, ending: Ending) -> Page {
   for index, kind in Temperament.all {
     members = finished.tide.now.clams.filter(one => one.temperament == kind)
     sheet.put(margin, 12 + index, group_title(kind), palette.faint)
-    sheet.put(margin + 10, 12 + index, members.map(one => bed.name(one.id)).join(" "))
+    names = members.map(one => "{bed.name(one.id)}{river_view.sign_of(guesses[one.id])}")
+    sheet.put(margin + 10, 12 + index, names.join(" "))
   }
+
+  sheet.put(margin, 16, guesses_line(finished.tide.now.clams, guesses))
 
   sheet.put(
     margin,
@@ -79,4 +84,10 @@ pub fn game_results(finished: Game, ending: Ending) -> Page {
   )
   sheet.put_keys([("n", "try a new river"), ("q", "quit")])
   sheet
+}
+
+fn guesses_line(clams: [Clam], guesses: Guesses) -> Text {
+  right = clams.count(one => guesses[one.id] == one.temperament)
+  not_made = clams.count(one => guesses[one.id] is none)
+  "Your guesses: {right} right, {clams.size - right - not_made} wrong, {not_made} not made."
 }

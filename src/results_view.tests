@@ -1,3 +1,4 @@
+import ./notebook { no_guesses }
 import ./playing { new_tide, played }
 
 test "culprits are listed with the worst first" {
@@ -25,7 +26,7 @@ test "a tide's results give its harm and the food that was missed" {
 
 test "the end of a game names each clam under its true temperament" (seed: u64) {
   finished = Game.new(seed)
-  lines = game_results(finished, :starved).frame.text().lines()
+  lines = game_results(finished, no_guesses, :starved).frame.text().lines()
   (title, kind) = each(
     ("Reliable", Temperament.reliable),
     ("Jumpy", Temperament.jumpy),
@@ -35,4 +36,23 @@ test "the end of a game names each clam under its true temperament" (seed: u64) 
   for one in finished.tide.now.clams {
     expect line.words().has(bed.name(one.id)) == (one.temperament == kind)
   }
+}
+
+test "the last screen has room for a guess after every name, and marks each right or wrong" (
+  seed: u64,
+  some_guesses: Guesses,
+) {
+  guesses = each(some_guesses, [some(Temperament.jumpy); clam.count])
+  finished = Game.new(seed)
+  text = game_results(finished, guesses, :starved).frame.text()
+  var right = 0, wrong = 0, not_made = 0
+  for one in finished.tide.now.clams {
+    expect text.words().has("{bed.name(one.id)}{river_view.sign_of(guesses[one.id])}")
+    match guesses[one.id] {
+      none => not_made += 1
+      some(kind) => if kind == one.temperament { right += 1 } else { wrong += 1 }
+    }
+  }
+
+  expect text.contains("Your guesses: {right} right, {wrong} wrong, {not_made} not made.")
 }

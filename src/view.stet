@@ -61,7 +61,7 @@ fn page_for(state: App) -> Page {
     :feeding => feeding_view.feeding(Senses.new(state.game), guesses)
     :results(playback) => results_view.tide_results(state.game.tide, playback.alarms)
     :replay(playback) => replay_view.show(state.game.tide, playback)
-    :game_over(ending) => results_view.game_results(state.game, ending)
+    :game_over(ending) => results_view.game_results(state.game, guesses, ending)
   }
 }
 

@@ -728,3 +728,33 @@ test "in the notebook, only its own keys and q do anything" {
   sitting.press("q")
   expect sitting.session.has_quit()
 }
+
+test "the last screen marks the guesses, which earn no food, and a new river forgets them" {
+  var sitting = Sitting.new(3)
+  sitting.press("\r{three_guesses}\rx")
+  sitting.wait(250)
+  sitting.press("\r\r\r")
+  sitting.wait(173)
+  sitting.press("\r\r{tab}")
+  expect sitting.shows("You ate 383 food in all.")
+  expect sitting.shows("Your guesses: 2 right, 1 wrong, 21 not made.")
+  lines = sitting.frame().text().lines().map(line => "{line}")
+  for (group, name) in [("Reliable", "Fay+"), ("Jumpy", "Dot+"), ("Copycats", "Gus=")] {
+    expect lines.any(line => line.contains(group) and line.words().has(name))
+  }
+
+  sitting.press("n{tab}")
+  expect sitting.entries() == blank_entries
+}
+
+test "a player who stays shut gets the same evidence, and can read it without color" {
+  var sitting = Sitting.feeding(1)
+  sitting.press(down)
+  sitting.wait(250)
+  sitting.press(tab)
+  expect sitting.has_entries(["Dot ▒3 :4 ~0", "Ed ▒1 :0 ~4"])
+  expect sitting.state.game.tide.now.clams[4].temperament is :copycat
+  expect sitting.frame().text().lines()[6].words().list() == ["Hal", "Ida", "[Jo]", "YOU"]
+  sitting.press("{tab}\r\r")
+  expect sitting.shows("Your guesses: 0 right, 0 wrong, 24 not made.")
+}
