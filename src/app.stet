@@ -1,10 +1,12 @@
 // Which screen the player is on, and what they can do there. Nothing here knows about the terminal.
-import ./clam { Temperament, Tick }
+import ./bed { Place }
+import ./clam { ClamId, Temperament, Tick }
 import ./false_alarms
 import ./game { Ending, Game }
 import ./notebook { Notebook }
 import ./player { Move }
 import ./replay { Replay }
+import ./snaps
 import ./tide { Tide }
 
 part holding
@@ -25,6 +27,13 @@ pub type App {
   claim if @screen is :results(playback) | :replay(playback) {
     playback.alarms == false_alarms.find(@game.tide)
   }
+
+  // Nothing is running behind the notebook.
+  claim if @notebook.is_open() { is_at_rest(@screen) }
+
+spec fn is_at_rest(screen: Screen) -> Bool {
+  screen is :waiting | :results(_) or (screen is :replay(playback) and not playback.is_playing)
+}
 
 // Only a running tide is played. Only a finished one is revealed, and by its own replay.
 spec fn suits(screen: Screen, current: Tide) -> Bool {
@@ -69,6 +78,31 @@ spec fn move_for(button: Button, state: App) -> Move? {
     (:space, :shut) if not is_too_soon => :open
     (:down, _) | (:space, _) => :close
     else => none
+  }
+}
+
+// It's the same screen at the same tick, and stopped if it was running.
+spec fn is_paused(before: Screen, after: Screen) -> Bool {
+  match before {
+    :feeding => after is :waiting
+    :replay(playing) =>
+      after is :replay(paused) and paused.tick == playing.tick and not paused.is_playing
+    else => after == before
+  }
+}
+
+spec fn last_index(lane: Int) -> Int {
+  if lane is 1 | 3 | 5 { 3 } else { 2 }
+}
+
+// Nothing wraps around.
+spec fn has_moved(from: Place, button: Button, to: Place) -> Bool {
+  match button {
+    :left => to.lane == from.lane and to.index == max(from.index - 1, 0)
+    :right => to.lane == from.lane and to.index == min(from.index + 1, last_index(to.lane))
+    :up => to.lane == max(from.lane - 1, 0) and to.index == min(from.index, last_index(to.lane))
+    :down => to.lane == min(from.lane + 1, 6) and to.index == min(from.index, last_index(to.lane))
+    else => to == from
   }
 }
 
@@ -122,6 +156,54 @@ pub fn App.press(edit self, button: Button) {
       and @screen == if button is :pause | :notebook { Screen.waiting } else { Screen.feeding }
   }
 
+  // No button changes a count, until a new river starts them all from nothing.
+  claim if (old @screen) is :game_over(_) and button is :new_river {
+    every tally in @game.tallies { tally.foul + tally.gritty + tally.clean == 0 }
+  } else {
+    @game.tallies == old @game.tallies
+  }
+
+  // Using the notebook changes nothing in the game.
+  claim if (old @notebook).is_open() or button is :notebook | :guess(_) | :rub_out {
+    identical(@game, old @game)
+  }
+
+  // Only Tab opens or closes it, and it pauses what was running.
+  claim if (old @notebook).is_open() {
+    @notebook.is_open() == (button is not :notebook) and @screen == old @screen
+  } else if button is :notebook and (old @screen) is not :title | :game_over(_) {
+    @notebook.is_open() and is_paused(old @screen, @screen)
+  } else {
+    not @notebook.is_open()
+  }
+
+  // Elsewhere, the notebook's buttons do nothing.
+  claim if not (old @notebook).is_open()
+      and not @notebook.is_open()
+      and button is :notebook | :guess(_) | :rub_out {
+    identical(self, old self)
+  }
+
+  // Only the picked clam's guess changes, and only as it's asked to, until a new river clears all.
+  claim every id: ClamId {
+    is_picked = (old @notebook.picked) is some(place) and place.id() == id
+    match button {
+      :guess(kind) if is_picked => @notebook.guesses[id] == kind
+      :rub_out if is_picked => @notebook.guesses[id] is none
+      :new_river if (old @screen) is :game_over(_) => @notebook.guesses[id] is none
+      else => @notebook.guesses[id] == (old @notebook.guesses)[id]
+    }
+  }
+
+  // It opens on the last clam of the player's lane, and each arrow moves the pick one step.
+  claim if @notebook.picked is some(to) {
+    if (old @notebook.picked) is some(from) {
+      has_moved(from, button, to)
+    } else {
+      to.lane == @game.tide.now.home.lane and to.index == last_index(to.lane)
+    }
+  }
+
   if @notebook.is_open() { return @press_in_notebook(button) }
   if button is :notebook { return @open_notebook() }
   match @screen {
@@ -164,6 +246,8 @@ fn App.is_space_held(self) -> Bool {
 }
 
 fn App.press_in_replay(edit self, button: Button) {
+  proved require not @notebook.is_open()
+
   :replay(playback) = edit @screen else panic("the replay is on the screen")
   match button {
     :space | :pause => playback.play_or_pause()
@@ -177,6 +261,8 @@ fn App.press_in_replay(edit self, button: Button) {
 }
 
 fn App.leave_replay(edit self) {
+  proved require not @notebook.is_open()
+
   if @game.ending() is some(ending) {
     @screen = :game_over(ending)
   } else {
@@ -241,6 +327,21 @@ pub fn App.tick(edit self) {
 
   // Nor does it ever take the score off the screen.
   claim if (old @screen) is :game_over(_) { @screen == old @screen }
+
+  // A tide's snaps are counted by the tick that ends it, and by no other.
+  claim if (old @screen) is :feeding and @screen is :results(_) {
+    snaps.has_added(old @game.tallies, @game.tide, @game.tallies)
+  } else {
+    @game.tallies == old @game.tallies
+  }
+
+  claim if (old @screen) is :feeding {
+    (@screen is :results(_)) == (@game.tide.outcome() is not none)
+  }
+
+  // The clock never touches the notebook, and moves nothing while that's open.
+  claim @notebook == old @notebook
+  claim if @notebook.is_open() { identical(self, old self) }
 
   if @notebook.is_open() { return }
   if edit @screen is :replay(playback) { return playback.seek(1) }

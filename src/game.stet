@@ -39,6 +39,7 @@ pub type Ending = survived | starved | poisoned
 pub fn Game.new(seed: u64) -> Game {
   claim result.tide.is_unplayed() and result.tide.health() == 40 and result.tide.level is :neap
   claim result.total_food() == 0 and result.known_jumpy.is_empty()
+  claim every tally in result.tallies { tally.foul + tally.gritty + tally.clean == 0 }
 
   var rng = random.new(seed)
   clams = bed.settle(edit rng)
@@ -74,6 +75,11 @@ pub fn Game.make(edit self, move: Move) {
 pub fn Game.step(edit self) {
   proved require @tide.outcome() is none
   claim tide.has_stepped(old @tide, @tide)
+  claim if @tide.outcome() is none {
+    @tallies == old @tallies
+  } else {
+    snaps.has_added(old @tallies, @tide, @tallies)
+  }
 
   @tide.step()
   if @tide.outcome() is not none { @tallies = snaps.added(@tallies, @tide) }

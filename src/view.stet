@@ -78,3 +78,13 @@ pub proof fn hides_the_water(a: App, b: App) {
 
   senses.nothing_else_is_sensed(a.game, b.game)
 }
+
+// The notebook shows nothing but the finished tides' counts and marks, the player's own guesses and
+// pick, and which tide and lane they're in. The water, shells and temperaments may all differ.
+pub proof fn notebook_knows_no_more(a: App, b: App) {
+  require a.notebook == b.notebook and a.notebook.is_open()
+  require a.game.tallies == b.game.tallies and a.game.known_jumpy == b.game.known_jumpy
+  require a.game.tide.level == b.game.tide.level and a.game.tide.now.home == b.game.tide.now.home
+
+  claim if page_for(a) returns one and page_for(b) returns other { identical(one, other) }
+}
