@@ -60,6 +60,13 @@ fn words_on(state: App) -> List<Text> {
   page_for(state).frame.text().lower_ascii().words().map(word => "{word}")
 }
 
+fn with_notebook(take state: App) -> App {
+  state.press(:notebook)
+  state
+}
+
+const a_guess: List<Button> = [:notebook, :guess(:jumpy), :notebook]
+
 // The initials of the clams that have a `!` on the page.
 fn marked_on(state: App) -> Text {
   text = page_for(state).frame.text()
@@ -453,13 +460,17 @@ test "every screen can be drawn, whatever is pressed and when" (
 test "no character of a whole game fades into its background, however few colors the terminal has" {
   var state = App.new(1), styles = Set<tui.Style>()
   loop {
-    for row in page_for(state).frame.runs() {
+    for row in page_for(state).frame.runs() + page_for(with_notebook(state)).frame.runs() {
       for run in row {
         if not run.text.is_blank() { styles.add(run.style) }
       }
     }
 
     if state.screen is :game_over(_) { break }
+    if state.screen is :waiting {
+      for button in a_guess { state.press(button) }
+    }
+
     if state.tick_period() is none { state.press(:enter) } else { state.tick() }
   }
 
@@ -483,6 +494,7 @@ test "no screen of a game that's won, starved or poisoned names a color or a sha
     }
 
     if state.screen is not :feeding {
+      words.extend(words_on(with_notebook(state)))
       state.press(:enter)
       continue
     }
@@ -757,4 +769,13 @@ test "a player who stays shut gets the same evidence, and can read it without co
   expect sitting.frame().text().lines()[6].words().list() == ["Hal", "Ida", "[Jo]", "YOU"]
   sitting.press("{tab}\r\r")
   expect sitting.shows("Your guesses: 0 right, 0 wrong, 24 not made.")
+}
+
+test "the notebook has room for three digits in every count, beside a mark and a guess" {
+  var felt = Senses.new(App.new(3).game)
+  felt.known_jumpy = List.filled_by(clam.count, id => id)
+  felt.tallies = [snaps.Tally { foul: 315, gritty: 315, clean: 315 }; clam.count]
+  guesses = [some(clam.Temperament.copycat); clam.count]
+  text = notebook_view.show(felt, guesses, bed.Place { lane: 1, index: 3 }).frame.text()
+  expect text.count(" ▒315 :315 ~315") == 24 and text.count("!=") == 24 and text.contains("YOU")
 }

@@ -31,6 +31,11 @@ fn main() {
   wait_for(terminal, edit screen, "0 of 120 needed")
   terminal.add("\r ".bytes)
   wait_for(terminal, edit screen, "Shut tight")
+  terminal.add("\tj".bytes)
+  wait_for(terminal, edit screen, "?]")
+  terminal.add("\t".bytes)
+  wait_for(terminal, edit screen, "Paused.")
+  wait_for(terminal, edit screen, "▆?")
   terminal.add("q".bytes)
 
   // Read to the end, since it can't end while the terminal's buffer is full.
