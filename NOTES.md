@@ -34,14 +34,14 @@ None.
 - A copycat that notices several alarms together, true or false, carries the one from the neighbor that's first in the alphabet. It keeps that alarm until it opens, even if another keeps it shut.
 - The replay lists the two latest false alarms, with their copycats. If more than two start in one tick, it lists all of those in a shorter form.
 - A clam that has started a false alarm is marked `!` in every later tide of that game. All temperaments are shown when the game ends.
-- Tab opens the notebook on every screen but the title and the game's last. Nothing moves while it's open, not even a closing shell, and only Tab, `q`, the arrows, `r`, `j`, `c` and `x` do anything. Those four letters do nothing elsewhere.
-- Closing the notebook returns to the same screen at the same tick. A tide or a replay that was running is left paused, and resumes by the usual keys and rules. A replay that hadn't been started from the results still plays when it is.
-- A snap is going from open to shut. It counts once, by the water in that clam's cell at that tick, whatever made it shut. So a copycat that snaps in grit gets a `:`, and still no `!`.
+- In the notebook, only Tab, `q`, the arrows, `r`, `j`, `c` and `x` do anything. Those four letters do nothing elsewhere.
+- Tab pauses a tide just as `p` does, and it resumes by the same keys and rules. Opening the notebook at the results doesn't pause the replay that follows.
+- A snap is going from open to shut. It counts once, whatever made the clam shut. So a copycat that snaps in grit gets a `:`, and still no `!`.
 - A tide's snaps are counted as soon as its results appear, up to and including its last tick. The notebook's `!` marks are the river's, so they wait for the next tide.
-- The notebook always opens with the clam nearest you in your lane picked. ↑ and ↓ keep the place counted from upstream, or take the last clam of a shorter lane. Nothing wraps around.
-- Any guess is allowed, even against the evidence, and none earns food. Guesses last the whole game, and a new river starts with an empty notebook.
+- In the notebook, ↑ and ↓ keep the place counted from upstream, or take the last clam of a shorter lane.
+- Any guess is allowed, even against the evidence.
 - A guess shows after its clam's `!` on the river, but not in the replay, and after its name on the last screen.
-- Every screen fits 80 by 24, and lists Tab if it works there.
+- Every screen lists Tab if it works there. The replay calls it "notes", to fit 80 columns.
 - With `NO_COLOR`, the player's lane looks like the others, so no screen names a color or a shade.
 - Enter does nothing on the game's last screen, and `n` does nothing on any other.
 - While the terminal is too small, the game waits, and only quitting works. That isn't a pause, so the last Space still counts afterward, and holding it still keeps you shut.

@@ -18,6 +18,7 @@ It needs a UTF-8 terminal of at least 80 by 24, with 16 colors or more, and save
 | ← → | | back, forward a second |
 | p | pause or resume | pause or play |
 | Enter | begin or resume | go on |
+| Tab | open the notebook | open the notebook |
 | q | quit | quit |
 
 When a game ends, its score and seed stay on the screen until you press `n` to try a new river, or `q` to quit.
@@ -29,8 +30,26 @@ You can hold Space to stay shut. A terminal can't tell a held key from fast taps
 
 Foul water that reaches you is at least three lanes wide, apart from its ragged ends, and moves with the flecks. Grit is narrower, and panic is usually faster.
 
+## The notebook
+Tab opens the notebook on any screen but the title and the last, and closes it again. Nothing moves while it's open, and a tide or a replay that was running is left paused.
+
+It shows all 24 clams, laid out like the bed, with `YOU` at the end of your lane. Under each name are three counts, such as `▒3 :1 ~0`. They say how often that clam snapped shut with foul, gritty and clean water in its own cell, in this river's finished tides. A reliable clam snaps only in foul water, a jumpy one in grit too, and a copycat in any water.
+
+The picked clam is in brackets, and at first it's the one nearest you in your lane.
+
+| Key | In the notebook |
+|-|-|
+| ← → | pick along a lane |
+| ↑ ↓ | pick in the next lane |
+| r | guess reliable, shown as `+` |
+| j | guess jumpy, shown as `?` |
+| c | guess copycat, shown as `=` |
+| x | rub the guess out |
+
+Your guesses show beside their clams while you feed, and the last screen says how many were right. They earn no food, and a new river starts with an empty notebook.
+
 ## What's proved
-The proofs don't rule out a crash or a hang. They reach from a button or a tick, as the app receives it, to the game's state, and for the murk on to the page that's drawn.
+The proofs don't rule out a crash or a hang. They reach from a button or a tick, as the app receives it, to the game's state, and for the murk and what the notebook knows, on to the page that's drawn.
 - **The water.** A tide starts clean. At each tick, all water moves one column down its own lane, and new water enters only at the upstream edge.
 - **Food and harm.** Each tick that your shell isn't shut adds one harm if your cell is foul, and otherwise one food. A tick spent shut adds neither.
 - **Closing.** The shell takes four ticks to close, which no button can hurry or stop. During a tide, a button changes nothing in the river but your shell, and nothing moves while it's paused.
@@ -39,9 +58,13 @@ The proofs don't rule out a crash or a hang. They reach from a button or a tick,
 - **Blame.** A clam that shuts for its own water starts an alarm in its own name. A copycat carries the alarm of the neighbor that it noticed, or if it noticed several at once, of the one that's listed first in the bed.
 - **The record.** Each scene follows from the one before by those rules, and playing on changes no earlier one.
 - **The false alarms.** Each one that's collected for the replay names a clam that snapped at that tick, of its own accord, in water that wasn't foul. None is left out, and its copycats are just the other clams that it shut.
-- **The murk.** Until a tide ends, paused or not, every character and color of the page depends only on the shells, which tide and tick it is, the `!` marks and what you've swallowed. No button or tick adds a mark during a tide, and no tick pauses it.
+- **The murk.** Until a tide ends, paused or not, every character and color of the page depends only on the shells, which tide and tick it is, the `!` marks, the notebook and what you've swallowed. No button or tick adds a mark or changes a count before a tide ends, and no tick pauses it.
 - **The score.** It starts at 0 on each river, gains just the food of each tick, and carries over from tide to tide. No button changes it, apart from asking for a new river.
 - **The marks.** A river starts with no `!` marks, and none is removed until you ask for a new one. Beginning the next tide adds just the clams that started a false alarm in the last.
+- **The counts.** A river starts with every count at 0. The tick that ends a tide adds just that tide's snaps, each by the water in its clam's own cell at that tick. Nothing else changes a count.
+- **What the notebook knows.** Its page depends only on those counts, the `!` marks, your guesses, the picked clam, and which tide and lane you're in. So it can't depend on a temperament, or on an unfinished tide's water.
+- **Using the notebook.** Opening it, closing it and any button inside it change nothing in the river, your shell, your health or your score. It opens on just the screens above, no tick changes anything while it's open, and it closes to the same screen at the same tick, paused if that was running.
+- **Guesses.** A guess changes only when you guess or rub out with that clam picked, or when a new river clears them all. The pick starts at the last place in your lane, and each arrow moves it one step, without wrapping around.
 - **The last screen.** No tick leaves it, and no button but the one for a new river, which does nothing on any other screen.
 - **The meters.** A meter's length is within one cell of its share. It's full only once its number is, and empty only at zero.
 - **The widths.** When foul water reaches you, it's three or more lanes wide there, or is so one tick before or after. In any one column, grit covers at most two lanes, side by side.
@@ -49,10 +72,10 @@ The proofs don't rule out a crash or a hang. They reach from a button or a tick,
 
 ## What's only tested
 - Turning keys into buttons, the clock, and putting the page on the terminal.
-- That each screen draws what it should. That includes the flecks' speed, the numbers that the meters are given, the `!` beside each marked clam, the score on the last screen, and the replay's water, timeline, tags and lists.
+- That each screen draws what it should. That includes the flecks' speed, the numbers that the meters are given, the `!` beside each marked clam, the notebook's entries, the guesses on the river, the score and the right and wrong guesses on the last screen, and the replay's water, timeline, tags and lists.
 - That the colors can be told apart on a terminal that has only 16 or 256, and that no screen names a color.
 - That the false alarms are in order, and that none of them, and none of their copycats, is listed twice.
-- Laying out the bed, with its clams in the order of the alphabet.
+- Laying out the bed, with its clams in the order of the alphabet, and that the notebook's places match it.
 - The exact rules for how a tide and a game end. Beginning the next tide is proved to keep your health and add the marks, but that Enter begins it is only tested.
 - That the shells are warning enough. On generated rivers, a player who knows the copycats and watches only shells wins unharmed. On 20 sample rivers, following the crowd loses.
 
