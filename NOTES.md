@@ -16,6 +16,8 @@ None.
 10. **My score is all that I ate,** and it stays on the screen until I ask for a new river or quit.
 11. **The notebook knows only my guesses and what finished tides' replays show.** It tells me nothing of an unfinished tide's water, and never peeks at a temperament.
 12. **Using the notebook changes nothing** in the river, my shell, my health or my score.
+13. **Sitting out never starves me.**
+14. **Sitting out changes nothing in the water or in what my neighbors do,** in this tide or a later one.
 
 ## Other rules
 - A tick is 0.2 seconds, and a tide is 250 ticks. The replay runs at double speed.
@@ -25,6 +27,9 @@ None.
 - A closing shell counts as open, for both food and harm.
 - A shut shell opens at once. A move that's made while the shell is closing is ignored, so a double tap can't reopen it.
 - Every Space during a tide counts as the last Space, whether or not it did anything. Those from before the tide began or resumed don't count, and nor does the one that began or resumed it.
+- Once you've eaten what a tide needs, `s` sits out the rest of it, whether it's running or paused, and its results appear at once. Until then, in the notebook and on every other screen, `s` does nothing.
+- Sitting out doesn't hurry the shell (rule 3). An open one still takes four ticks to close, and a closing one what it has left. Those ticks feed or harm you as usual, and can poison you.
+- The part of a tide that you sit out is in its results, replay, counts and marks, just as if you had closed and waited.
 - The river also carries unseen, harmless grit, and that's what jumpy clams flinch at.
 - The bed has 7 reliable clams, 7 jumpy ones and 10 copycats, and stays the same all game. The first clam in a lane is never a copycat.
 - The player is downstream of them all, in a different lane each tide.
@@ -41,7 +46,7 @@ None.
 - In the notebook, ↑ and ↓ keep the place counted from upstream, or take the last clam of a shorter lane.
 - Any guess is allowed, even against the evidence.
 - A guess shows after its clam's `!` on the river, but not in the replay, and after its name on the last screen.
-- Every screen lists Tab if it works there. The replay calls it "notes", to fit 80 columns.
+- Every screen lists Tab if it works there, and "s sit out" just when that works. The replay calls the notebook "notes", to fit 80 columns.
 - With `NO_COLOR`, the player's lane looks like the others, so no screen names a color or a shade.
 - Enter does nothing on the game's last screen, and `n` does nothing on any other.
 - While the terminal is too small, the game waits, and only quitting works. That isn't a pause, so the last Space still counts afterward, and holding it still keeps you shut.
