@@ -85,6 +85,14 @@ pub fn Game.step(edit self) {
   if @tide.outcome() is not none { @tallies = snaps.added(@tallies, @tide) }
 }
 
+// Closes the shell, which takes as long as ever, and plays the rest of the tide.
+pub fn Game.sit_out(edit self) {
+  proved require @tide.outcome() is none and @tide.has_eaten_enough()
+
+  @make(:close)
+  while @tide.outcome() is none { @step() }
+}
+
 pub fn Game.begin_next_tide(edit self) {
   require @tide.outcome() == :fed and @ending() is none
 

@@ -1,3 +1,4 @@
+import ./level { Level }
 import ./playing { foresees_foul_water }
 
 // Plays a game to its end, and asks `wants_shut` before each tick.
@@ -102,4 +103,62 @@ test "a tide's snaps are added just once, at the tick that ends it" (seed: u64, 
   }
 
   expect game.tallies == expected and game.another().tallies == snaps.none_yet
+}
+
+// The player stays open until this many of the tide's ticks have run.
+fn open_until(take game: Game, tick: Int) -> Game {
+  while game.tide.now.tick < tick { game.step() }
+  game
+}
+
+test "sitting out takes in four more ticks of water, good or foul, if the shell was open" {
+  for tick in 127..250 {
+    var game = open_until(Game.new(3), tick)
+    stayed_open = open_until(game, min(tick + 4, 250)).tide.now.player
+    game.sit_out()
+    player = game.tide.now.player
+    expect (player.food, player.harm) == (stayed_open.food, stayed_open.harm)
+    expect game.tide.outcome() == :fed and game.tide.now.tick == 250
+  }
+}
+
+test "sitting out is too late for foul water that's nearer than the shell can close" {
+  // A player who never closes on this river is poisoned at tick 173 of the second tide.
+  var game = open_until(Game.new(3), 250)
+  game.begin_next_tide()
+  (tick, ending, last_tick) = each((168, none, 250), (169, some(Ending.poisoned), 173))
+  game = open_until(game, tick)
+  game.sit_out()
+  expect game.ending() == ending and game.tide.now.tick == last_tick
+}
+
+test "sitting out every tide starves nobody, and leaves all the water and neighbors as they were" (
+  seed: u64,
+) {
+  var sat = Game.new(seed), played = Game.new(seed)
+  for level in Level.all {
+    while played.tide.outcome() is none {
+      played.make(if foresees_foul_water(played.tide) { :close } else { :open })
+      played.step()
+    }
+
+    while sat.tide.outcome() is none {
+      sat.make(if foresees_foul_water(sat.tide) { :close } else { :open })
+      if sat.tide.has_eaten_enough() { sat.sit_out() } else { sat.step() }
+    }
+
+    expect sat.tide.outcome() == :fed and sat.tide.now.home == played.tide.now.home
+    expect sat.tallies == played.tallies and sat.known_jumpy == played.known_jumpy
+    for tick in 0..=250 {
+      expect sat.tide.scene_at(tick).river == played.tide.scene_at(tick).river
+      expect sat.tide.scene_at(tick).clams == played.tide.scene_at(tick).clams
+    }
+
+    if level is not :storm {
+      sat.begin_next_tide()
+      played.begin_next_tide()
+    }
+  }
+
+  expect sat.ending() == :survived and sat.another().seed == played.another().seed
 }

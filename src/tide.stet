@@ -73,11 +73,13 @@ pub fn Tide.health(self) -> Size {
 
 pub fn Tide.ticks_left(self) -> Int { @inflow.size - @now.tick }
 
+pub fn Tide.has_eaten_enough(self) -> Bool { @now.player.food >= @level.food_needed }
+
 // Returns none while the tide is still running.
 pub fn Tide.outcome(self) -> Outcome? {
   if @health() == 0 { return :poisoned }
   if @ticks_left() > 0 { return none }
-  if @now.player.food >= @level.food_needed { :fed } else { :starved }
+  if @has_eaten_enough() { :fed } else { :starved }
 }
 
 pub fn Tide.scene_at(self, tick: Tick) -> read Scene {
