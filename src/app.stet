@@ -54,6 +54,7 @@ pub type Button =
   | left
   | right
   | pause
+  | sit_out
   | new_river
   | notebook
   | guess(Temperament)
@@ -206,6 +207,7 @@ pub fn App.press(edit self, button: Button) {
 
   if @notebook.is_open() { return @press_in_notebook(button) }
   if button is :notebook { return @open_notebook() }
+  if button is :sit_out { return @sit_out() }
   match @screen {
     :title => if button is :enter | :space { @screen = :waiting }
     :waiting => if button is :enter | :space | :pause {
@@ -237,12 +239,19 @@ fn App.press_while_feeding(edit self, button: Button) {
     :down => @game.make(:close)
     :up => @game.make(:open)
     :pause => @screen = :waiting
-    :enter | :left | :right | :new_river | :notebook | :guess(_) | :rub_out => {}
+    :enter | :left | :right | :sit_out | :new_river | :notebook | :guess(_) | :rub_out => {}
   }
 }
 
 fn App.is_space_held(self) -> Bool {
   @last_space is some(last) and @game.tide.now.tick - last < release_ticks
+}
+
+fn App.sit_out(edit self) {
+  if @screen is :waiting | :feeding and @game.tide.has_eaten_enough() {
+    @game.sit_out()
+    @screen = :results(Replay.new(@game.tide))
+  }
 }
 
 fn App.press_in_replay(edit self, button: Button) {
@@ -256,7 +265,7 @@ fn App.press_in_replay(edit self, button: Button) {
     :up => playback.go_to_previous_alarm()
     :down => playback.go_to_next_alarm()
     :enter => @leave_replay()
-    :new_river | :notebook | :guess(_) | :rub_out => {}
+    :sit_out | :new_river | :notebook | :guess(_) | :rub_out => {}
   }
 }
 
@@ -293,7 +302,7 @@ fn App.press_in_notebook(edit self, button: Button) {
     :down => @notebook.move_across(1)
     :guess(kind) => @notebook.write(kind)
     :rub_out => @notebook.write(none)
-    :space | :enter | :pause | :new_river => {}
+    :space | :enter | :pause | :sit_out | :new_river => {}
   }
 }
 

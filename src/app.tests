@@ -28,3 +28,26 @@ test "holding Space protects on the next river, after it has starved the player"
   state = feeding_after(251, List.filled(251, (Button.space, true)))
   expect state.game.seed != 251 and holding_space_protects(state, List.filled(250, true))
 }
+
+test "sitting out is just closing and waiting, from any shell, whether or not it's paused" (
+  seed: u64,
+  moves: List<(Bool, u8)>,
+  is_paused: Bool,
+) {
+  var sat = feeding_after(seed, [])
+  while sat.screen is :feeding and sat.game.tide.now.player.food < 120 { sat.tick() }
+  for (wants_shut, ticks) in moves {
+    if sat.game.tide.ticks_left() <= 5 { break }
+    sat.press(if wants_shut { :down } else { :up })
+    for _ in 0..ticks % 6 { sat.tick() }
+  }
+
+  var waited = copy sat
+  waited.press(:down)
+  while waited.screen is :feeding { waited.tick() }
+
+  if is_paused { sat.press(:pause) }
+  sat.press(:sit_out)
+  expect sat.screen is :results(_) and sat.screen == waited.screen
+  expect sat.game.tide == waited.game.tide and sat.game.tallies == waited.game.tallies
+}

@@ -18,6 +18,7 @@ const buttons: List<(tui.Key, Button)> = [
   (:left, :left),
   (:right, :right),
   (:char('p'), :pause),
+  (:char('s'), :sit_out),
   (:char('n'), :new_river),
   (:tab, :notebook),
   (:char('r'), :guess(:reliable)),
