@@ -18,7 +18,7 @@ pub fn feeding(felt: Senses, guesses: Guesses) -> Page {
   }
 
   action = if felt.sighting.shell is :shut { "open " } else { "close" }
-  sheet.put_keys([("Space", action), ("p", "pause"), ("Tab", "notebook"), ("q", "quit")])
+  sheet.put_keys([("Space", action), ("p", "pause")] + shared_keys(felt))
   sheet
 }
 
@@ -33,8 +33,15 @@ pub fn waiting(felt: Senses, guesses: Guesses) -> Page {
   }
 
   sheet.put_centered(panel_row, message, palette.bold(palette.snap))
-  sheet.put_keys([("Enter", action), ("Tab", "notebook"), ("q", "quit")])
+  sheet.put_keys([("Enter", action)] + shared_keys(felt))
   sheet
+}
+
+// The keys that work whether the tide is running or waiting.
+fn shared_keys(felt: Senses) -> List<(Str, Str)> {
+  var keys: List<(Str, Str)> = [("Tab", "notebook"), ("q", "quit")]
+  if felt.has_eaten_enough { keys.insert(0, ("s", "sit out")) }
+  keys
 }
 
 fn status(seen: Sighting) -> Str {
@@ -54,7 +61,12 @@ fn river_and_meters(felt: Senses, guesses: Guesses) -> Page {
 
   food = felt.food
   needed = felt.level.food_needed
-  food_note = if food < needed { "{food} of {needed} needed" } else { "{food}, and that's enough" }
+  food_note = if felt.has_eaten_enough {
+    "{food}, and that's enough"
+  } else {
+    "{food} of {needed} needed"
+  }
+
   sheet.put_meter(panel_row + 2, "Food", food, needed, palette.food, food_note)
 
   health = felt.health

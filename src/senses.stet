@@ -13,6 +13,7 @@ pub data Senses {
   level: Level,
   ticks_left: Int,
   food: Size,
+  has_eaten_enough: Bool,
   health: Size,
   is_hurting: Bool,
 }
@@ -26,6 +27,7 @@ pub fn Senses.new(state: Game) -> Senses {
     level: tide.level,
     ticks_left: tide.ticks_left(),
     food: tide.now.player.food,
+    has_eaten_enough: tide.has_eaten_enough(),
     health: tide.health(),
     is_hurting: tide.was_harmed_at(tide.now.tick),
   }

@@ -780,8 +780,11 @@ test "the notebook has room for three digits in every count, beside a mark and a
   expect text.count(" ▒315 :315 ~315") == 24 and text.count("!=") == 24 and text.contains("YOU")
 }
 
-// Presses s, and checks that neither the screen nor the tide has changed.
+fn Sitting.key_line(edit self) -> Text { "{@frame().text().lines()[23].trim()}" }
+
+// s isn't listed, and pressing it changes neither the screen nor the tide.
 fn Sitting.ignores_s(edit self) -> Bool {
+  if @shows("sit out") { return false }
   (shown, now, screen) = (@frame().runs(), @state.game.tide.now, @state.screen)
   @press("s")
   @frame().runs() == shown and @state.game.tide.now == now and @state.screen == screen
@@ -819,6 +822,7 @@ test "one food short is too little to sit out on" {
   sitting.press(up)
   sitting.wait(1)
   expect sitting.shows("120, and that's enough")
+  expect sitting.key_line() == "Space close   p pause   s sit out   Tab notebook   q quit"
   sitting.press("s")
   expect sitting.shows("you've eaten enough")
 }
@@ -830,6 +834,7 @@ test "s shows the whole tide's results at once, running or paused, but not from 
     expect sitting.ignores_s()
     sitting.press(tab)
     expect sitting.shows("Paused.")
+    expect sitting.key_line() == "Enter resume   s sit out   Tab notebook   q quit"
   }
 
   sitting.press("s")
@@ -900,4 +905,18 @@ test "s can't hurry the shell, so foul water that's too near still poisons" {
   expect sitting.ignores_s()
   sitting.press("\r\r")
   expect sitting.shows("You ate 383 food in all.") and sitting.ignores_s()
+}
+
+test "s is listed just when it works, whatever is pressed and when" (
+  seed: u64,
+  steps: List<(Button, u8)>,
+) {
+  var state = App.new(seed)
+  for (button, ticks) in [(Button.enter, u8(0)), (Button.enter, u8(120))] + steps {
+    state.press(button)
+    for _ in 0..ticks { state.tick() }
+    var pressed = copy state
+    pressed.press(:sit_out)
+    expect page_for(state).frame.text().contains("s sit out") == (pressed.screen != state.screen)
+  }
 }
