@@ -82,6 +82,15 @@ spec fn move_for(button: Button, state: App) -> Move? {
   }
 }
 
+// s works in a tide that's running or paused, once its food has been eaten, but not in the
+// notebook.
+spec fn sits_out(button: Button, state: App) -> Bool {
+  button is :sit_out
+    and state.screen is :waiting | :feeding
+    and not state.notebook.is_open()
+    and state.game.tide.now.player.food >= state.game.tide.level.food_needed
+}
+
 // It's the same screen at the same tick, and stopped if it was running.
 spec fn is_paused(before: Screen, after: Screen) -> Bool {
   match before {
@@ -108,13 +117,29 @@ spec fn has_moved(from: Place, button: Button, to: Place) -> Bool {
 }
 
 pub fn App.press(edit self, button: Button) {
-  // A key moves the shell, begins a tide once the last has ended, or leaves the game alone.
+  // A key moves the shell, sits out a tide, begins one once the last has ended, or leaves the game
+  // alone.
   claim if (old @screen) is :feeding and move_for(button, old self) is some(move) {
     tide.has_made(old @game.tide, move, @game.tide)
+  } else if sits_out(button, old self) {
+    tide.has_sat_out(old @game.tide, @game.tide)
   } else if (old @screen) is :replay(_) | :game_over(_) and @screen is :waiting {
     @game.tide.is_unplayed()
   } else {
     identical(@game, old @game)
+  }
+
+  // s goes straight to the results, or does nothing at all.
+  claim if sits_out(button, old self) {
+    @screen is :results(playback) and playback.tick == 0 and playback.is_playing
+  } else if button is :sit_out {
+    identical(self, old self)
+  }
+
+  // No button starves the player, and sitting out can't harm one who's already shut.
+  claim if @game.tide.outcome() == :starved { (old @game.tide).outcome() == :starved }
+  claim if sits_out(button, old self) and (old @game.tide.now.player.shell) is :shut {
+    @game.tide.outcome() == :fed and @game.tide.health() == (old @game.tide).health()
   }
 
   // Only asking for a new river leaves a game's last screen. That button does nothing anywhere
@@ -125,11 +150,14 @@ pub fn App.press(edit self, button: Button) {
     identical(self, old self)
   }
 
-  // No button changes the score or removes a mark, until a new river starts both from nothing.
+  // No button removes a mark, until a new river starts them and the score from nothing. The score
+  // gains just what a closing shell eats as the player sits out.
   claim if (old @screen) is :game_over(_) and button is :new_river {
     @game.total_food() == 0 and @game.known_jumpy.is_empty()
   } else {
-    @game.total_food() == (old @game).total_food()
+    eaten = @game.tide.now.player.food - old @game.tide.now.player.food
+    @game.total_food()
+        == (old @game).total_food() + (if sits_out(button, old self) { eaten } else { 0 })
       and every id in old @game.known_jumpy { @game.known_jumpy.has(id) }
   }
 
@@ -152,14 +180,19 @@ pub fn App.press(edit self, button: Button) {
   }
 
   // A new mark or a pause during a tide could give the water away.
-  claim if (old @screen) is :feeding {
+  claim if sits_out(button, old self) {
+    @game.known_jumpy == old @game.known_jumpy
+  } else if (old @screen) is :feeding {
     @game.known_jumpy == old @game.known_jumpy
       and @screen == if button is :pause | :notebook { Screen.waiting } else { Screen.feeding }
   }
 
-  // No button changes a count, until a new river starts them all from nothing.
+  // Sitting out counts the whole tide's snaps. No other button changes a count, until a new river
+  // starts them all from nothing.
   claim if (old @screen) is :game_over(_) and button is :new_river {
     every tally in @game.tallies { tally.foul + tally.gritty + tally.clean == 0 }
+  } else if sits_out(button, old self) {
+    snaps.has_added(old @game.tallies, @game.tide, @game.tallies)
   } else {
     @game.tallies == old @game.tallies
   }
@@ -248,6 +281,8 @@ fn App.is_space_held(self) -> Bool {
 }
 
 fn App.sit_out(edit self) {
+  proved require not @notebook.is_open()
+
   if @screen is :waiting | :feeding and @game.tide.has_eaten_enough() {
     @game.sit_out()
     @screen = :results(Replay.new(@game.tide))

@@ -88,9 +88,20 @@ pub fn Game.step(edit self) {
 // Closes the shell, which takes as long as ever, and plays the rest of the tide.
 pub fn Game.sit_out(edit self) {
   proved require @tide.outcome() is none and @tide.has_eaten_enough()
+  claim tide.has_sat_out(old @tide, @tide) and snaps.has_added(old @tallies, @tide, @tallies)
+  claim identical(self, Game { ..old self, tide: @tide, tallies: @tallies })
 
   @make(:close)
-  while @tide.outcome() is none { @step() }
+  while @tide.outcome() is none {
+    invariant tide.has_waited_shut(old @tide, @tide)
+    invariant if @tide.outcome() is none {
+      @tallies == old @tallies
+    } else {
+      snaps.has_added(old @tallies, @tide, @tallies)
+    }
+
+    @step()
+  }
 }
 
 pub fn Game.begin_next_tide(edit self) {

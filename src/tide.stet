@@ -129,6 +129,26 @@ pub spec fn has_stepped(before: Tide, after: Tide) -> Bool {
     and has_same_plan(before, after)
 }
 
+// The shell has closed at its usual pace and stayed shut, and the tide has been played to its end.
+pub spec fn has_sat_out(before: Tide, after: Tide) -> Bool {
+  after.outcome() is not none and has_waited_shut(before, after)
+}
+
+pub spec fn has_waited_shut(before: Tide, after: Tide) -> Bool {
+  (start, was, now) = (before.now.tick, before.now.player, after.now.player)
+  closing = player.ticks_from_shut(was.shell)
+  has_same_plan(before, after)
+    and start <= after.now.tick
+    and now.food >= was.food
+    and now.harm >= was.harm
+    and now.food + now.harm == was.food + was.harm + min(closing, after.now.tick - start)
+    and (every tick in 0..start { identical(after.scene_at(tick), before.scene_at(tick)) })
+    and every tick in start..=after.now.tick {
+      shell = after.scene_at(tick).player.shell
+      shell is not :open and player.ticks_from_shut(shell) == max(closing - (tick - start), 0)
+    }
+}
+
 spec fn has_same_plan(a: Tide, b: Tide) -> Bool {
   a.level == b.level and a.starting_health == b.starting_health and a.inflow == b.inflow
 }
