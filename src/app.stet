@@ -142,6 +142,9 @@ pub fn App.press(edit self, button: Button) {
     @game.tide.outcome() == :fed and @game.tide.health() == (old @game.tide).health()
   }
 
+  // Sitting out, like any button in a tide, leaves the river as it's planned, now and later.
+  claim if (old @screen) is :waiting | :feeding { game.is_same_river(old @game, @game) }
+
   // Only asking for a new river leaves a game's last screen. That button does nothing anywhere
   // else, so it can't have been meant for an earlier screen.
   claim if (old @screen) is :game_over(_) and button is :new_river {
@@ -360,6 +363,7 @@ pub fn App.tick(edit self) {
   }
 
   claim @last_space == old @last_space
+  claim game.is_same_river(old @game, @game)
 
   // The score gains just what the player eats.
   claim @game.total_food() - (old @game).total_food()

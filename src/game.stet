@@ -9,7 +9,7 @@ import ./river { Lane, Spot }
 import ./snaps { Tallies }
 import ./tide { Tide, water_is_as_planned }
 
-part survival
+part same_river, survival
 
 pub const full_health = 40
 
@@ -89,7 +89,7 @@ pub fn Game.step(edit self) {
 pub fn Game.sit_out(edit self) {
   proved require @tide.outcome() is none and @tide.has_eaten_enough()
   claim tide.has_sat_out(old @tide, @tide) and snaps.has_added(old @tallies, @tide, @tallies)
-  claim identical(self, Game { ..old self, tide: @tide, tallies: @tallies })
+  claim is_same_river(old self, self)
 
   @make(:close)
   while @tide.outcome() is none {

@@ -215,3 +215,37 @@ pub proof fn water_is_as_planned(tide: Tide, tick: Tick, spot: Spot) {
     water_is_as_planned(tide, tick - 1, Spot { ..spot, column: spot.column - 1 })
   }
 }
+
+// The tides were planned alike, and opened on the same bed. Their players may differ in anything.
+pub spec fn is_same_tide(a: Tide, b: Tide) -> Bool {
+  a.level == b.level
+    and a.inflow == b.inflow
+    and a.now.home == b.now.home
+    and a.scene_at(0).clams == b.scene_at(0).clams
+}
+
+// Whatever their players did, two such tides have the same water and neighbors at every tick.
+pub proof fn player_changes_nothing(a: Tide, b: Tide, tick: Tick) {
+  require is_same_tide(a, b) and tick <= a.now.tick and tick <= b.now.tick
+
+  claim every spot: Spot {
+    a.scene_at(tick).river.at(spot) == b.scene_at(tick).river.at(spot)
+  }
+
+  claim a.scene_at(tick).clams == b.scene_at(tick).clams
+
+  prove every spot: Spot {
+    a.scene_at(tick).river.at(spot) == b.scene_at(tick).river.at(spot)
+  } by {
+    water_is_as_planned(a, tick, spot)
+    water_is_as_planned(b, tick, spot)
+  }
+
+  alarms_are_borne_out(a, tick)
+  alarms_are_borne_out(b, tick)
+  if tick > 0 {
+    player_changes_nothing(a, b, tick - 1)
+    prove scene.follows(a.scene_at(tick - 1), a.inflow[tick - 1], a.scene_at(tick))
+    prove scene.follows(b.scene_at(tick - 1), a.inflow[tick - 1], b.scene_at(tick))
+  }
+}
