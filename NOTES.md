@@ -27,9 +27,6 @@ None.
 - A closing shell counts as open, for both food and harm.
 - A shut shell opens at once. A move that's made while the shell is closing is ignored, so a double tap can't reopen it.
 - Every Space during a tide counts as the last Space, whether or not it did anything. Those from before the tide began or resumed don't count, and nor does the one that began or resumed it.
-- Once you've eaten what a tide needs, `s` sits out the rest of it, whether it's running or paused, and its results appear at once. Until then, in the notebook and on every other screen, `s` does nothing.
-- Sitting out doesn't hurry the shell (rule 3). An open one still takes four ticks to close, and a closing one what it has left. Those ticks feed or harm you as usual, and can poison you.
-- The part of a tide that you sit out is in its results, replay, counts and marks, just as if you had closed and waited.
 - The river also carries unseen, harmless grit, and that's what jumpy clams flinch at.
 - The bed has 7 reliable clams, 7 jumpy ones and 10 copycats, and stays the same all game. The first clam in a lane is never a copycat.
 - The player is downstream of them all, in a different lane each tide.

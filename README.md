@@ -17,11 +17,14 @@ It needs a UTF-8 terminal of at least 80 by 24, with 16 colors or more, and save
 | ↓ ↑ | close, open | next, previous false alarm |
 | ← → | | back, forward a second |
 | p | pause or resume | pause or play |
+| s | sit out the rest, once you've eaten enough | |
 | Enter | begin or resume | go on |
 | Tab | open the notebook | open the notebook |
 | q | quit | quit |
 
 When a game ends, its score and seed stay on the screen until you press `n` to try a new river, or `q` to quit.
+
+Once you've eaten what a tide needs, `s` sits out the rest of it, whether it's running or paused, and the results appear at once. It's just as if you had closed and waited, so the results, the replay, the notebook and the `!` marks cover the whole tide. Your shell still takes its four ticks to close, and foul water that arrives in those can harm or even poison you. Until you've eaten enough, in the notebook and on every other screen, `s` does nothing.
 
 You can hold Space to stay shut. A terminal can't tell a held key from fast taps, so Space opens you only once two ticks (of 0.2 seconds each) have run since the last Space. That has three limits:
 - A second tap within two ticks won't open you. ↑ always opens a shut shell.
@@ -52,16 +55,18 @@ Your guesses show beside their clams while you feed, and the last screen says ho
 The proofs don't rule out a crash or a hang. They reach from a button or a tick, as the app receives it, to the game's state, and for the murk and what the notebook knows, on to the page that's drawn.
 - **The water.** A tide starts clean. At each tick, all water moves one column down its own lane, and new water enters only at the upstream edge.
 - **Food and harm.** Each tick that your shell isn't shut adds one harm if your cell is foul, and otherwise one food. A tick spent shut adds neither.
-- **Closing.** The shell takes four ticks to close, which no button can hurry or stop. During a tide, a button changes nothing in the river but your shell, and nothing moves while it's paused.
+- **Closing.** The shell takes four ticks to close, which no button can hurry or stop. Unless you sit out, a button during a tide changes nothing in the river but your shell, and nothing moves while it's paused.
 - **Space.** During a tide, Space always starts to close an open shell. It opens a shut one just when two ticks have run since the last Space, or there's been none since the tide began or resumed. While it repeats at least once between ticks, no repeat opens you, and you're shut within five ticks.
+- **Sitting out.** In a running or paused tide, outside the notebook, and once you have its food, `s` plays the tide to its end and goes to the results. Otherwise it changes nothing. Your shell closes at its usual pace and stays shut, and only its closing ticks feed or harm you. It never starves you, and if you were already shut, you end the tide fed and with the same health.
+- **The river without you.** Whether or not you sit out, the water and every neighbor are the same at each tick that's played, in this tide and the later ones.
 - **The neighbors.** A reliable clam shuts just for foul water in its cell, a jumpy one for foul or gritty water there, and a copycat for a neighbor in sight that's been shut for three ticks. Each reopens three ticks after its last fright.
 - **Blame.** A clam that shuts for its own water starts an alarm in its own name. A copycat carries the alarm of the neighbor that it noticed, or if it noticed several at once, of the one that's listed first in the bed.
 - **The record.** Each scene follows from the one before by those rules, and playing on changes no earlier one.
 - **The false alarms.** Each one that's collected for the replay names a clam that snapped at that tick, of its own accord, in water that wasn't foul. None is left out, and its copycats are just the other clams that it shut.
 - **The murk.** Until a tide ends, paused or not, every character and color of the page depends only on the shells, which tide and tick it is, the `!` marks, the notebook and what you've swallowed. No button or tick adds a mark or changes a count before a tide ends, and no tick pauses it.
-- **The score.** It starts at 0 on each river, gains just the food of each tick, and carries over from tide to tide. No button changes it, apart from asking for a new river.
+- **The score.** It starts at 0 on each river, gains just the food of each tick, and carries over from tide to tide. No button changes it, apart from asking for a new river, and sitting out, which adds just what you eat as you close.
 - **The marks.** A river starts with no `!` marks, and none is removed until you ask for a new one. Beginning the next tide adds just the clams that started a false alarm in the last.
-- **The counts.** A river starts with every count at 0. The tick that ends a tide adds just that tide's snaps, each by the water in its clam's own cell at that tick. Nothing else changes a count.
+- **The counts.** A river starts with every count at 0. The tick that ends a tide, or sitting it out, adds just that tide's snaps, each by the water in its clam's own cell at that tick. Nothing else changes a count.
 - **What the notebook knows.** Its page depends only on those counts, the `!` marks, your guesses, the picked clam, and which tide and lane you're in. So it can't depend on a temperament, or on an unfinished tide's water.
 - **Using the notebook.** Opening it, closing it and any button inside it change nothing in the river, your shell, your health or your score. It opens on just the screens above, no tick changes anything while it's open, and it closes to the same screen at the same tick, paused if that was running.
 - **Guesses.** A guess changes only when you guess or rub out with that clam picked, or when a new river clears them all. The pick starts at the last place in your lane, and each arrow moves it one step, without wrapping around.
@@ -72,7 +77,7 @@ The proofs don't rule out a crash or a hang. They reach from a button or a tick,
 
 ## What's only tested
 - Turning keys into buttons, the clock, and putting the page on the terminal.
-- That each screen draws what it should. That includes the flecks' speed, the numbers that the meters are given, the `!` beside each marked clam, the notebook's entries, the guesses on the river, the score and the right and wrong guesses on the last screen, and the replay's water, timeline, tags and lists.
+- That each screen draws what it should. That includes the flecks' speed, the numbers that the meters are given, when "s sit out" is listed, the results' missed food, the `!` beside each marked clam, the notebook's entries, the guesses on the river, the score and the right and wrong guesses on the last screen, and the replay's water, timeline, tags and lists.
 - That the colors can be told apart on a terminal that has only 16 or 256, and that no screen names a color.
 - That the false alarms are in order, and that none of them, and none of their copycats, is listed twice.
 - Laying out the bed, with its clams in the order of the alphabet, and that the notebook's places match it.
