@@ -52,36 +52,40 @@ The picked clam is in brackets, and at first it's the one nearest you in your la
 Your guesses show beside their clams while you feed, and the last screen says how many were right. They earn no food, and a new river starts with an empty notebook.
 
 ## What's proved
-The proofs don't rule out a crash or a hang. They reach from a button or a tick, as the app receives it, to the game's state, and for the murk and what the notebook knows, on to the page that's drawn.
+The proofs start from a key that the game has already read, or a tick of its clock, and say what happens in the game. Only "The murk" and "What the notebook knows" also cover what's drawn. They don't rule out a crash or a hang.
+
+Two jobs that several proofs rely on are only tested. One is deciding when a tide or a game is over, and whether you were fed, starved or poisoned, or won. The other is that Enter takes you from a replay to the next tide.
+
 - **The water.** A tide starts clean. At each tick, all water moves one column down its own lane, and new water enters only at the upstream edge.
-- **Food and harm.** Each tick that your shell isn't shut adds one harm if your cell is foul, and otherwise one food. A tick spent shut adds neither.
-- **Closing.** The shell takes four ticks to close, which no button can hurry or stop. Unless you sit out, a button during a tide changes nothing in the river but your shell, and nothing moves while it's paused.
-- **Space.** During a tide, Space always starts to close an open shell. It opens a shut one just when two ticks have run since the last Space, or there's been none since the tide began or resumed. While it repeats at least once between ticks, no repeat opens you, and you're shut within five ticks.
-- **Sitting out.** In a running or paused tide, outside the notebook, and once you have its food, `s` plays the tide to its end and goes to the results. Otherwise it changes nothing. Your shell closes at its usual pace and stays shut, and only its closing ticks feed or harm you. It never starves you, and if you were already shut, you end the tide fed and with the same health.
-- **The river without you.** Whether or not you sit out, the water and every neighbor are the same at each tick that's played, in this tide and the later ones.
-- **The neighbors.** A reliable clam shuts just for foul water in its cell, a jumpy one for foul or gritty water there, and a copycat for a neighbor in sight that's been shut for three ticks. Each reopens three ticks after its last fright.
-- **Blame.** A clam that shuts for its own water starts an alarm in its own name. A copycat carries the alarm of the neighbor that it noticed, or if it noticed several at once, of the one that's listed first in the bed.
-- **The record.** Each scene follows from the one before by those rules, and playing on changes no earlier one.
-- **The false alarms.** Each one that's collected for the replay names a clam that snapped at that tick, of its own accord, in water that wasn't foul. None is left out, and its copycats are just the other clams that it shut.
-- **The murk.** Until a tide ends, paused or not, every character and color of the page depends only on the shells, which tide and tick it is, the `!` marks, the notebook and what you've swallowed. No button or tick adds a mark or changes a count before a tide ends, and no tick pauses it.
-- **The score.** It starts at 0 on each river, gains just the food of each tick, and carries over from tide to tide. No button changes it, apart from asking for a new river, and sitting out, which adds just what you eat as you close.
-- **The marks.** A river starts with no `!` marks, and none is removed until you ask for a new one. Beginning the next tide adds just the clams that started a false alarm in the last.
-- **The counts.** A river starts with every count at 0. The tick that ends a tide, or sitting it out, adds just that tide's snaps, each by the water in its clam's own cell at that tick. Nothing else changes a count.
-- **What the notebook knows.** Its page depends only on those counts, the `!` marks, your guesses, the picked clam, and which tide and lane you're in. So it can't depend on a temperament, or on an unfinished tide's water.
-- **Using the notebook.** Opening it, closing it and any button inside it change nothing in the river, your shell, your health or your score. It opens on just the screens above, no tick changes anything while it's open, and it closes to the same screen at the same tick, paused if that was running.
+- **Food and harm.** Each tick that your shell isn't shut adds one harm if your cell is foul, and otherwise one food. A tick spent shut adds neither. Beginning the next tide keeps your health as it was.
+- **Closing.** The shell takes four ticks to close, and no key can hurry or stop it. Apart from `s`, a key during a tide changes nothing in the river but your shell, and nothing moves while it's paused.
+- **Space.** In a running tide, Space always starts to close an open shell. It opens a shut one just when two ticks have run since the last Space, or there's been none since the tide began or resumed.
+- **Holding Space.** If Space repeats at least once between ticks, you're shut within five ticks and stay shut. The first press can still open a shell that was shut.
+- **Sitting out.** `s` works just when you've eaten enough in a running or paused tide, with the notebook closed. It closes your shell at the usual pace, keeps it shut to the tide's end, and goes to the results. It never starves you, but you can be harmed or poisoned as you close. If you were already shut, you end the tide fed and with the same health.
+- **The river without you.** Sitting out changes nothing in the water or in what your neighbors do, in this tide or a later one.
+- **The neighbors.** A reliable clam shuts just for foul water in its cell, and a jumpy one for foul or gritty water there. A copycat shuts just for a neighbor that's been shut for three ticks, up to nine columns upstream in its own lane or one beside it. Each reopens three ticks after its last fright.
+- **Blame.** A clam that shuts for its own water starts an alarm in its own name. A copycat passes on the alarm of the neighbor that it copied. If it noticed several at once, that's the one that comes first in the bed.
+- **The record.** The replay is drawn from a record of every tick. Each tick in it follows from the one before by the rules above, and playing on changes no earlier one.
+- **The false alarms.** Each one that's found for the replay names a clam that snapped at that tick, of its own accord, in water that wasn't foul. None is left out, and its copycats are just the other clams that it shut.
+- **The murk.** Until a tide ends, unseen water changes no character or color on the screen, except by shutting a shell or by being swallowed. Nor can it pause the tide, add a `!` or change a count in the notebook.
+- **The score.** It starts at 0 on each river, gains just what you eat, and carries over from tide to tide. That includes what you eat as you close to sit out.
+- **The marks.** A river starts with no `!` marks, and none is removed until you ask for a new river. Beginning the next tide marks just the clams that started a false alarm in the last.
+- **The counts.** A river starts with the notebook's counts at 0. When a tide ends, even one that you sat out, each of its snaps is counted once, by the water that was then in that clam's cell. Nothing else changes a count.
+- **What the notebook knows.** Its page depends only on those counts, the `!` marks, your guesses, the picked clam, and which tide and lane you're in. So it can't peek at a temperament, or at an unfinished tide's water.
+- **Using the notebook.** It changes nothing in the river, your shell, your health or your score. It opens on every screen but the title and the last, and nothing moves while it's open. It closes to the same screen at the same tick, paused if that was running.
 - **Guesses.** A guess changes only when you guess or rub out with that clam picked, or when a new river clears them all. The pick starts at the last place in your lane, and each arrow moves it one step, without wrapping around.
-- **The last screen.** No tick leaves it, and no button but the one for a new river, which does nothing on any other screen.
-- **The meters.** A meter's length is within one cell of its share. It's full only once its number is, and empty only at zero.
+- **The last screen.** It stays until you press `n` or quit. `n` does nothing on any other screen.
+- **The meters.** The length that's worked out for a meter is right to within one cell. It's never rounded up to full, or down to empty.
 - **The widths.** When foul water reaches you, it's three or more lanes wide there, or is so one tick before or after. In any one column, grit covers at most two lanes, side by side.
-- **Survival.** On every river, a player who could see five columns of water would win unharmed. Staying shut loses any tide, and staying open loses the game.
+- **Survival.** On every river, a player who could see the water five columns ahead would win unharmed. That the shells alone are warning enough is only tested. Staying shut loses any tide, and staying open loses the game.
 
 ## What's only tested
-- Turning keys into buttons, the clock, and putting the page on the terminal.
-- That each screen draws what it should. That includes the flecks' speed, the numbers that the meters are given, when "s sit out" is listed, the results' missed food, the `!` beside each marked clam, the notebook's entries, the guesses on the river, the score and the right and wrong guesses on the last screen, and the replay's water, timeline, tags and lists.
+- Reading the keys, quitting, the clock, and putting the page on the terminal.
+- The keys that begin or resume a tide, go on from its results, and move through the replay.
+- That each screen draws what it should. That includes the flecks' speed, the meters, when "s sit out" is listed, the results, the `!` beside each marked clam, the notebook's entries, the guesses on the river, the score and the right and wrong guesses on the last screen, and the replay's water, timeline, tags and lists.
 - That the colors can be told apart on a terminal that has only 16 or 256, and that no screen names a color.
 - That the false alarms are in order, and that none of them, and none of their copycats, is listed twice.
 - Laying out the bed, with its clams in the order of the alphabet, and that the notebook's places match it.
-- The exact rules for how a tide and a game end. Beginning the next tide is proved to keep your health and add the marks, but that Enter begins it is only tested.
-- That the shells are warning enough. On generated rivers, a player who knows the copycats and watches only shells wins unharmed. On 20 sample rivers, following the crowd loses.
+- That the shells are warning enough. On generated rivers, a player who knows the copycats, and remembers every shell at every tick, wins unharmed. On 20 sample rivers, following the crowd loses.
 
 Indexes and ranges that the compiler can't prove are checked as the game runs, and so is the rule that the next tide begins only once you've been fed in this one.
