@@ -920,3 +920,31 @@ test "s is listed just when it works, whatever is pressed and when" (
     expect page_for(state).frame.text().contains("s sit out") == (pressed.screen != state.screen)
   }
 }
+
+// From a tide that's waiting to begin, the player starves and goes on to the last screen.
+fn Sitting.starve(edit self) {
+  @press("\r{down}")
+  @wait(250)
+  @press("\r\r")
+  expect @shows("who starved")
+}
+
+test "n deals another river, even where the next seed drawn is the one that has just ended" {
+  var sitting = Sitting.feeding(859838)
+  while not sitting.shows("s sit out") { sitting.wait(1) }
+  sitting.press("s\r\r")
+  sitting.starve()
+  expect sitting.shows("--seed 859838")
+  sitting.press("n")
+  sitting.starve()
+  expect sitting.shows("--seed ") and not sitting.shows("--seed 859838")
+}
+
+test "n deals the seed that it always has, where that's another river" {
+  var sitting = Sitting.new(1)
+  sitting.press("\r")
+  sitting.starve()
+  sitting.press("n")
+  sitting.starve()
+  expect sitting.shows("--seed 540045")
+}
