@@ -153,6 +153,11 @@ pub fn App.press(edit self, button: Button) {
     identical(self, old self)
   }
 
+  // The last screen has given its river away, so no button leads from there to the same one.
+  claim if (old @screen) is :game_over(_) and @screen is not :game_over(_) {
+    @game.seed != old @game.seed
+  }
+
   // No button removes a mark, until a new river starts them and the score from nothing. The score
   // gains just what a closing shell eats as the player sits out.
   claim if (old @screen) is :game_over(_) and button is :new_river {

@@ -51,6 +51,8 @@ pub fn Game.new(seed: u64) -> Game {
 
 // Returns a fresh game on another river.
 pub fn Game.another(self) -> Game {
+  claim result.seed != @seed
+
   var rng = copy @rng
   Game.new(u64(rng.below(short_seeds)))
 }
