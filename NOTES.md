@@ -18,6 +18,7 @@ None.
 12. **Using the notebook changes nothing** in the river, my shell, my health or my score.
 13. **Sitting out never starves me.**
 14. **Sitting out changes nothing in the water or in what my neighbors do,** in this tide or a later one.
+15. **`n` never deals the river that has just ended.**
 
 ## Other rules
 - A tick is 0.2 seconds, and a tide is 250 ticks. The replay runs at double speed.

@@ -74,7 +74,7 @@ Two jobs that several proofs rely on are only tested. One is deciding when a tid
 - **What the notebook knows.** Its page depends only on those counts, the `!` marks, your guesses, the picked clam, and which tide and lane you're in. So it can't peek at a temperament, or at an unfinished tide's water.
 - **Using the notebook.** It changes nothing in the river, your shell, your health or your score. It opens on every screen but the title and the last, and nothing moves while it's open. It closes to the same screen at the same tick, paused if that was running.
 - **Guesses.** A guess changes only when you guess or rub out with that clam picked, or when a new river clears them all. The pick starts at the last place in your lane, and each arrow moves it one step, without wrapping around.
-- **The last screen.** It stays until you press `n` or quit. `n` does nothing on any other screen.
+- **The last screen.** It stays until you press `n` or quit. `n` never deals the seed that has just ended, and does nothing on any other screen.
 - **The meters.** The length that's worked out for a meter is right to within one cell. It's never rounded up to full, or down to empty.
 - **The widths.** When foul water reaches you, it's three or more lanes wide there, or is so one tick before or after. In any one column, grit covers at most two lanes, side by side.
 - **Survival.** On every river, a player who could see the water five columns ahead would win unharmed. That the shells alone are warning enough is only tested. Staying shut loses any tide, and staying open loses the game.

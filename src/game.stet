@@ -54,7 +54,9 @@ pub fn Game.another(self) -> Game {
   claim result.seed != @seed
 
   var rng = copy @rng
-  Game.new(u64(rng.below(short_seeds)))
+  var seed = @seed
+  while seed == @seed { seed = u64(rng.below(short_seeds)) }
+  Game.new(seed)
 }
 
 pub fn Game.total_food(self) -> Size { @earlier_food + @tide.now.player.food }
