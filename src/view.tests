@@ -533,7 +533,7 @@ test "the river waits while the terminal is too small, and is centered in a larg
 test "q quits however small the terminal is" {
   var sitting = Sitting.new()
   sitting.session.resize(each((0, 0), (1, 1), (80, 24)))
-  sitting.press("q")
+  sitting.press(each("q", "Q"))
   expect sitting.session.has_quit()
 }
 
@@ -944,7 +944,26 @@ test "n deals the seed that it always has, where that's another river" {
   var sitting = Sitting.new(1)
   sitting.press("\r")
   sitting.starve()
-  sitting.press("n")
+  sitting.press(each("n", "N"))
   sitting.starve()
   expect sitting.shows("--seed 540045")
+}
+
+test "with Caps Lock on, the player can pause, guess, sit out and quit" {
+  var sitting = Sitting.feeding(3)
+  sitting.press_after(45, "P")
+  sitting.wait(15)
+  expect sitting.shows("Paused.") and sitting.shows(" 45 of 120") and sitting.shows("40 of 40")
+  sitting.press(tab)
+  for (key, picked) in [("R", "Gus+"), ("J", "Gus?"), ("C", "Gus="), ("X", "Gus")] {
+    sitting.press(key)
+    expect sitting.picked() == picked
+  }
+
+  sitting.press("{tab}P")
+  sitting.press_after(127, "S")
+  expect sitting.shows("Food   124,") and sitting.shows("Harm   7,")
+  expect sitting.shows("Missed 108 food")
+  sitting.press("Q")
+  expect sitting.session.has_quit()
 }
