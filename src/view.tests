@@ -967,3 +967,39 @@ test "with Caps Lock on, the player can pause, guess, sit out and quit" {
   sitting.press("Q")
   expect sitting.session.has_quit()
 }
+
+// Returns the page after a key on a terminal of this size, and whether the key quit.
+fn after_key(state: App, size: (Int, Int), key: Str) -> (Text, Bool) {
+  var sitting = Sitting { state, session: ui.Session.new(size) }
+  _ = sitting.frame()
+  sitting.press(key)
+  (page_for(sitting.state).frame.text(), sitting.session.has_quit())
+}
+
+test "every capital does just what its small letter does, on every screen and at any size" {
+  size = each((80, 24), (80, 23))
+  var sitting = Sitting.new(3)
+
+  // Each step leads to another screen, or to a tide in which other keys work.
+  for (keys, ticks) in [
+    ("", 0),
+    ("\r", 0),
+    ("\r", 0),
+    ("", 127),
+    ("p", 0),
+    ("{tab}j", 0),
+    ("{tab}s", 0),
+    ("\r", 0),
+    ("\r\r{down}", 250),
+    ("\r\r", 0),
+  ] {
+    sitting.press(keys)
+    sitting.wait(ticks)
+    for letter in "abcdefghijklmnopqrstuvwxyz".chars {
+      expect after_key(sitting.state, size, "{letter}".upper_ascii())
+        == after_key(sitting.state, size, "{letter}")
+    }
+  }
+
+  expect sitting.state.screen is :game_over(_)
+}
