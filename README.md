@@ -22,6 +22,8 @@ It needs a UTF-8 terminal of at least 80 by 24, with 16 colors or more, and save
 | Tab | open the notebook | open the notebook |
 | q | quit | quit |
 
+On every screen, a capital letter does what its small letter does.
+
 When a game ends, its score and seed stay on the screen until you press `n` to try a new river, or `q` to quit.
 
 Once you've eaten what a tide needs, `s` sits out the rest of it, whether it's running or paused, and the results appear at once. It's just as if you had closed and waited, so the results, the replay, the notebook and the `!` marks cover the whole tide. Your shell still takes its four ticks to close, and foul water that arrives in those can harm or even poison you. Until you've eaten enough, in the notebook and on every other screen, `s` does nothing.
@@ -80,7 +82,7 @@ Two jobs that several proofs rely on are only tested. One is deciding when a tid
 - **Survival.** On every river, a player who could see the water five columns ahead would win unharmed. That the shells alone are warning enough is only tested. Staying shut loses any tide, and staying open loses the game.
 
 ## What's only tested
-- Reading the keys, quitting, the clock, and putting the page on the terminal.
+- Reading the keys, in small letters or capitals, quitting, the clock, and putting the page on the terminal.
 - The keys that begin or resume a tide, go on from its results, and move through the replay.
 - That each screen draws what it should. That includes the flecks' speed, the meters, when "s sit out" is listed, the results, the `!` beside each marked clam, the notebook's entries, the guesses on the river, the score and the right and wrong guesses on the last screen, and the replay's water, timeline, tags and lists.
 - That the colors can be told apart on a terminal that has only 16 or 256, and that no screen names a color.

@@ -29,7 +29,7 @@ const buttons: List<(tui.Key, Button)> = [
 
 // This runs again after every key or timer, so the state may change only inside a handler.
 pub fn show(edit state: App) {
-  if ui.is_pressed(:char('q')) { ui.quit() }
+  if is_pressed(:char('q')) { ui.quit() }
   ui.with_size((columns, rows) => {
     if columns >= page.width and rows >= page.height {
       play(edit state)
@@ -41,9 +41,15 @@ pub fn show(edit state: App) {
   })
 }
 
+// A letter counts in either case, so that Caps Lock changes nothing.
+fn is_pressed(key: tui.Key) -> Bool {
+  ui.is_pressed(key)
+    or (key is :char(letter) and letter is 'a'..='z' and ui.is_pressed(:char(letter.upper_ascii())))
+}
+
 fn play(edit state: App) {
   for (key, button) in buttons {
-    if ui.is_pressed(key) { state.press(button) }
+    if is_pressed(key) { state.press(button) }
   }
 
   if state.tick_period() is some(period) and ui.every("tick", period) { state.tick() }

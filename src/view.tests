@@ -385,7 +385,7 @@ test "n does nothing until the last screen, and there only n and q do anything" 
   score = sitting.frame().runs()
   typed = List.filled_by(95, index => "{Char(u8(32 + index))}")
   for key in typed + ["\r", "\t", up, down, left, right] {
-    if key == "n" or key == "q" { continue }
+    if "nqNQ".contains(key) { continue }
     sitting.press(key)
     sitting.wait(1)
     expect sitting.frame().runs() == score and not sitting.session.has_quit()
@@ -730,7 +730,7 @@ test "in the notebook, only its own keys and q do anything" {
   sitting.press("{keys}{tab}")
   (shown, now, screen) = (sitting.frame().runs(), sitting.state.game.tide.now, sitting.state.screen)
   for key in List.filled_by(95, index => "{Char(u8(32 + index))}") + ["\r"] {
-    if "qrjcx".contains(key) { continue }
+    if "qrjcxQRJCX".contains(key) { continue }
     sitting.press(key)
     sitting.wait(1)
     expect sitting.frame().runs() == shown
