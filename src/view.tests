@@ -1003,3 +1003,54 @@ test "every capital does just what its small letter does, on every screen and at
 
   expect sitting.state.screen is :game_over(_)
 }
+
+test "a terminal that's too small pauses the tide, until the player resumes it" {
+  var sitting = Sitting.feeding(3)
+  sitting.wait(45)
+  sitting.session.resize(each((80, 23), (79, 24)))
+  expect sitting.shows("needs 80 columns and 24 rows")
+  sitting.press("p{down}")
+  sitting.session.resize((80, 24))
+  for ticks in [0, 15] {
+    sitting.wait(ticks)
+    expect sitting.shows("Paused.") and sitting.shows(" 45 of 120") and sitting.shows("40 of 40")
+  }
+
+  sitting.press("\r")
+  sitting.wait(205)
+  expect sitting.shows("Food   232,") and sitting.shows("Harm   18,")
+}
+
+// Space repeats 30 times a second.
+fn Sitting.hold_space(edit self, repeats: Int) {
+  for _ in 0..repeats {
+    @press(" ")
+    @session.advance(1s / 30)
+    _ = @frame()
+  }
+}
+
+test "a held Space resumes the tide once there's room again, and keeps the shell shut" {
+  var sitting = Sitting.feeding(3)
+  sitting.wait(30)
+  while sitting.state.game.tide.now.tick < 45 { sitting.hold_space(1) }
+  sitting.session.resize((80, 23))
+  sitting.hold_space(30)
+  sitting.session.resize((80, 24))
+  expect sitting.shows("Paused.")
+  sitting.hold_space(1)
+  expect sitting.shows("Shut tight")
+  while sitting.state.game.tide.now.tick < 60 { sitting.hold_space(1) }
+  expect sitting.shows("Shut tight") and sitting.shows(" 34 of 120") and sitting.shows("40 of 40")
+}
+
+test "a Space that ends a pause counts as the last Space" {
+  var sitting = Sitting.feeding(3)
+  sitting.press_after(5, " ")
+  sitting.press_after(9, each("p  ", "{tab}{tab}  "))
+  sitting.wait(2)
+  expect sitting.shows("Shut tight") and sitting.shows(" 9 of 120")
+  sitting.press(" ")
+  sitting.wait(1)
+  expect sitting.shows(" 10 of 120")
+}
