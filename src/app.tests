@@ -14,19 +14,21 @@ fn feeding_after(seed: u64, earlier: [(Button, Bool)]) -> App {
   state
 }
 
+const whole_tide = List.filled(250, Gap { has_tick: true })
+
 // The proof covers only the calls that return.
 test "holding Space protects, whatever was pressed before" (
   seed: u64,
   earlier: List<(Button, Bool)>,
-  ticks_between: List<Bool>,
+  gaps: List<Gap>,
 ) {
   state = feeding_after(seed, earlier)
-  expect holding_space_protects(state, ticks_between + List.filled(250, true))
+  expect holding_space_protects(state, gaps + whole_tide)
 }
 
 test "holding Space protects on the next river, after it has starved the player" {
   state = feeding_after(251, List.filled(251, (Button.space, true)))
-  expect state.game.seed != 251 and holding_space_protects(state, List.filled(250, true))
+  expect state.game.seed != 251 and holding_space_protects(state, whole_tide)
 }
 
 test "sitting out is just closing and waiting, from any shell, whether or not it's paused" (

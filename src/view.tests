@@ -1054,3 +1054,28 @@ test "a Space that ends a pause counts as the last Space" {
   sitting.wait(1)
   expect sitting.shows(" 10 of 120")
 }
+
+test "once the terminal has been too small, a tide waits as p leaves it, and other screens stay" (
+  seed: u64,
+  steps: List<(Button, u8)>,
+  size: (u8, u8),
+  is_narrow: Bool,
+) {
+  var sitting = Sitting.feeding(seed)
+  for (button, ticks) in steps {
+    sitting.state.press(button)
+    for _ in 0..ticks { sitting.state.tick() }
+  }
+
+  var expected = copy sitting.state
+  if expected.screen is :feeding { expected.press(:pause) }
+
+  (columns, rows) = (Int(size.0), Int(size.1))
+  sitting.session.resize(if is_narrow { (columns % 80, rows) } else { (columns, rows % 24) })
+  _ = sitting.frame()
+  sitting.press(" \rpsn{tab}j{down}")
+  sitting.wait(2)
+  sitting.session.resize((80, 24))
+  expect sitting.frame().runs() == page_for(expected).frame.runs()
+  expect sitting.state.screen == expected.screen and sitting.state.game.tide == expected.game.tide
+}
