@@ -11,7 +11,7 @@ None.
 5. **Their shells are my only warning.** Nothing else on the screen gives the water away during a tide, until I swallow it.
 6. **The replay tells the truth.** It shows the water that was there, and blames each false alarm on the clam that started it.
 7. **Every tide can be survived,** but not by staying shut, and no game is won by staying open.
-8. **If I hold Space during a tide, I end up shut,** and stay shut for as long as I hold it.
+8. **If I hold Space during a tide, I end up shut,** and stay shut for as long as I hold it, even if my terminal is too small for a while.
 9. **No Space is ever ignored while I'm open** in a running tide.
 10. **My score is all that I ate,** and it stays on the screen until I ask for a new river or quit.
 11. **The notebook knows only my guesses and what finished tides' replays show.** It tells me nothing of an unfinished tide's water, and never peeks at a temperament.
@@ -27,7 +27,7 @@ None.
 - Health starts at 40, falls by one for each harm, and never recovers. At 0 the tide stops at once, and it still has a replay.
 - A closing shell counts as open, for both food and harm.
 - A shut shell opens at once. A move that's made while the shell is closing is ignored, so a double tap can't reopen it.
-- Every Space during a tide counts as the last Space, whether or not it did anything. Those from before the tide began or resumed don't count, and nor does the one that began or resumed it.
+- Every Space during a tide counts as the last Space, whether or not it did anything. So does one that resumes it, after any kind of pause. Those from before the tide began or resumed don't count.
 - The river also carries unseen, harmless grit, and that's what jumpy clams flinch at.
 - The bed has 7 reliable clams, 7 jumpy ones and 10 copycats, and stays the same all game. The first clam in a lane is never a copycat.
 - The player is downstream of them all, in a different lane each tide.
@@ -47,4 +47,5 @@ None.
 - Every screen lists Tab if it works there, and "s sit out" just when that works. The replay calls the notebook "notes", to fit 80 columns.
 - With `NO_COLOR`, the player's lane looks like the others, so no screen names a color or a shade.
 - Enter does nothing on the game's last screen, and `n` does nothing on any other.
-- While the terminal is too small, the game waits, and only quitting works. That isn't a pause, so the last Space still counts afterward, and holding it still keeps you shut.
+- While the terminal is too small, a replay waits, and then goes on by itself.
+- A tide that's paused before its first tick, by a key or by a terminal that's too small, shows its opening hint in place of "Paused."

@@ -20,7 +20,7 @@ pub type App {
   pub readonly screen: Screen,
   pub readonly notebook: Notebook = Notebook.new(),
 
-  // When Space was last pressed, if it has been since the tide began or resumed.
+  // When Space was last pressed, counting from the key that began or resumed the tide.
   last_space: Tick? = none,
 }
   claim suits(@screen, @game.tide)
@@ -176,12 +176,13 @@ pub fn App.press(edit self, button: Button) {
     @game.tide.now.player.shell == :closing(4)
   }
 
-  // Every Space during a tide counts as the last one, but none from before it began or resumed.
+  // Every Space during a tide counts as the last one, and so does one that begins or resumes it,
+  // but none from before that.
   claim if @screen is :feeding {
-    if (old @screen) is not :feeding {
-      @last_space is none
-    } else if button is :space {
+    if button is :space {
       @last_space == @game.tide.now.tick
+    } else if (old @screen) is not :feeding {
+      @last_space is none
     } else {
       @last_space == old @last_space
     }
@@ -253,7 +254,7 @@ pub fn App.press(edit self, button: Button) {
     :title => if button is :enter | :space { @screen = :waiting }
     :waiting => if button is :enter | :space | :pause {
       @screen = :feeding
-      @last_space = none
+      @last_space = if button is :space { @game.tide.now.tick } else { none }
     }
     :feeding => @press_while_feeding(button)
 

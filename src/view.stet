@@ -27,13 +27,15 @@ const buttons: List<(tui.Key, Button)> = [
   (:char('x'), :rub_out),
 ]
 
-// This runs again after every key or timer, so the state may change only inside a handler.
+// This runs again after every key or timer, so the state may change only inside a handler, or in a
+// way that's harmless to repeat.
 pub fn show(edit state: App) {
   if is_pressed(:char('q')) { ui.quit() }
   ui.with_size((columns, rows) => {
     if columns >= page.width and rows >= page.height {
       play(edit state)
     } else {
+      if state.screen is :feeding { state.press(:pause) }
       ui.text(
         "The river needs {page.width} columns and {page.height} rows, and waits until it has them. Press q to quit."
       )

@@ -174,10 +174,10 @@ test "a quick second Space closes an open shell, and the up arrow never has to w
   expect sitting.shows("Open and feeding")
 }
 
-test "Spaces before a pause don't count, and nor does the one that ends it" {
+test "Spaces before a pause don't count, once Enter or p has ended it" {
   var sitting = Sitting.feeding(3)
   for tick in [5, 8, 9] { sitting.press_after(tick, " ") }
-  sitting.press("p ")
+  sitting.press(each("p\r", "pp"))
   expect sitting.shows("Shut tight")
   sitting.press(" ")
   expect sitting.shows("Open and feeding")
@@ -191,9 +191,11 @@ test "a held Space keeps the shell shut when a terminal that was too small grows
   sitting.session.resize((79, 24))
   sitting.wait(10)
   sitting.session.resize((80, 24))
-  expect sitting.shows("Shut tight")
-  sitting.press(" ")
-  expect sitting.shows("Shut tight")
+  expect sitting.shows("Paused.")
+  for _ in 0..3 {
+    sitting.press(" ")
+    expect sitting.shows("Shut tight")
+  }
 }
 
 test "no key hurries a closing shell or holds back the clock" {
