@@ -1,9 +1,12 @@
 // These tests run the real main on a fake terminal. Time is simulated, so waiting takes no time.
+import sim
 import sockets { FakeSignals }
 import system { FakeEnv, FakeLog, FakeStdin, FakeStdout }
 import unix { FakeTerminal }
+import ./lagging { Drawings, Freeze, SlowOutput, screen_at }
 
-with Env = FakeEnv.new(),
+with Drawings = lagging.Record.new(),
+  Env = FakeEnv.new(),
   Log = FakeLog.new(),
   Signals = FakeSignals.new(),
   Stdin = FakeStdin { input: [], stays_open: true },
@@ -58,4 +61,112 @@ test "the first hint is the same with or without color" {
 
   expect Stdout.out.contains("48;5;") == has_color
   expect Stdout.out.contains("The water in your own lane is coming to you. Watch who shuts in it.")
+}
+
+const down = "\x1b[B"
+
+// Just after this many ticks, if the terminal has kept up. The tide begins at one second.
+fn after_tick(tick: Int) -> Duration { 1010ms + 200ms * tick }
+
+fn freeze(from: Duration, length: Duration) -> Freeze { Freeze { from, until: from + length } }
+
+// Plays the first tide of seed 3 with the keys that have been scheduled, and quits at `end`.
+fn play_until(end: Duration, freezes: [Freeze] = [], rate: Int? = none) -> App {
+  run_as_written()
+  Stdin.after(1s, "\r\r")
+  Stdin.after(end + 10ms, "q")
+  var app = App.new(3)
+  with Stdout = SlowOutput { start: Clock.monotonic(), freezes, rate } {
+    expect run_on_screen(edit app) is :quit
+  }
+
+  app
+}
+
+// Space repeats 30 times a second.
+fn hold_space(from: Duration, until: Duration) {
+  for repeat in 0..(until - from).ms() * 30 / 1000 { Stdin.after(from + 1s * repeat / 30, " ") }
+}
+
+fn shows_at(time: Duration, texts: [Str]) -> Bool {
+  shown = screen_at(time)
+  texts.all(text => shown.contains(text))
+}
+
+fn food_at(time: Duration) -> Int {
+  screen_at(time).lines()[19].words().list()[2].to_int() else panic("the food isn't shown")
+}
+
+test "a key that's pressed in a freeze takes effect before the river moves again" {
+  (key, status, food) =
+    each((" ", "Shut tight", " 41 of"), (down, "Shut tight", " 41 of"), ("p", "Paused.", " 37 of"))
+  Stdin.after(after_tick(36) + 900ms, key)
+  end = after_tick(36) + 6s
+  _ = play_until(end, [freeze(after_tick(36), 3s)])
+  expect shows_at(end, [status, food, "40 of 40"])
+}
+
+test "the river waits through a long freeze, and then goes on by itself at the usual pace" {
+  _ = play_until(62s, [freeze(after_tick(20), 10s)])
+  thaw = after_tick(20) + 10s
+  expect shows_at(thaw + 500ms, ["Open and feeding", "40 of 40"])
+
+  // Half a second holds two or three ticks.
+  expect food_at(thaw) == 21 and food_at(thaw + 500ms) is 23 | 24
+  expect food_at(thaw + 2500ms) == food_at(thaw + 500ms) + 10
+  expect shows_at(62s, ["Food   232,", "Harm   18,"])
+}
+
+test "a held Space keeps the shell shut through a freeze" {
+  length = each(1s, 3s)
+  end = after_tick(61) + length
+  hold_space(after_tick(30), end)
+  app = play_until(end, [freeze(after_tick(30) + 2800ms, length)])
+  expect app.game.tide.now.tick >= 60
+  expect shows_at(end, ["Shut tight", " 34 of 120", "40 of 40"])
+}
+
+test "a held Space keeps the shell shut all tide on a terminal that's always slow" {
+  set_time_limit(120s)  // It handles some 3,000 repeats.
+  hold_space(1010ms, 110s)
+  _ = play_until(110s, rate: each(25_000, 20_000))
+  expect shows_at(110s, ["Food   4,", "Harm   0,"])
+}
+
+test "a tide takes 50 seconds on a terminal that keeps up, whatever key is held" {
+  set_time_limit(120s)  // It handles some 1,500 repeats.
+  (key, rate) = each((" ", none), (down, some(100_000)))
+  for repeat in 0..1500 { Stdin.after(1010ms + 1s * repeat / 30, key) }
+  _ = play_until(52s, rate: rate)
+  expect shows_at(50_950ms, ["1s left"]) and shows_at(51_100ms, ["Food   4,"])
+}
+
+test "a key that's drawn just before a tick doesn't hold the tick back" {
+  sim.set_max_delay(0ms)  // A terminal that keeps up takes a drawing with no wait at all.
+  for tick in 1..=30 {
+    Stdin.after(1s + 200ms * tick - 2ms, if tick % 5 == 0 { "\x1b[A" } else { down })
+  }
+
+  expect play_until(after_tick(30)).game.tide.now.tick == 30
+}
+
+test "an Esc in a freeze doesn't swallow a later Space" {
+  Stdin.after(after_tick(36) + 500ms, "\x1b")
+  Stdin.after(after_tick(36) + 900ms, " ")
+  end = after_tick(36) + 6s
+  _ = play_until(end, [freeze(after_tick(36), 3s)])
+  expect shows_at(end, ["Shut tight", " 41 of", "40 of 40"])
+}
+
+test "a signal ends the game while the terminal is frozen" {
+  Signals.after(after_tick(10), :term)
+  run_as_written()
+  Stdin.after(1s, "\r\r")
+  start = Clock.monotonic()
+  with Stdout = SlowOutput { start, freezes: [freeze(after_tick(5), 60s)], rate: none } {
+    _ = main()
+  }
+
+  expect Clock.monotonic() - start < 4s
+  expect Terminal.mode is :normal and Signals.exit_signal == :term
 }
