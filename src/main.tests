@@ -3,6 +3,7 @@ import sim
 import sockets { FakeSignals }
 import system { FakeEnv, FakeLog, FakeStdin, FakeStdout }
 import unix { FakeTerminal }
+import extra/tui
 import ./lagging { Drawings, Freeze, SlowOutput, screen_at }
 
 with Drawings = lagging.Record.new(),
@@ -169,4 +170,88 @@ test "a signal ends the game while the terminal is frozen" {
 
   expect Clock.monotonic() - start < 4s
   expect Terminal.mode is :normal and Signals.exit_signal == :term
+}
+
+type Action = space | close | open | pause | enter | shrink | restore | freeze(u8)
+
+table key_for(action: Action) -> Str {
+  :space => " "
+  :close => down
+  :open  => "\x1b[A"
+  :pause => "p"
+  :enter => "\r"
+  else   => ""
+}
+
+// The game as it would be if each action took effect at once, and the river moved only when told.
+type Model { app: App, rows: Int = 24 }
+
+fn Model.act(edit self, action: Action) {
+  if action is :shrink { @rows = 23 }
+  if action is :restore { @rows = 24 }
+  _ = @screen(key_for(action))
+}
+
+fn Model.screen(edit self, keys: Str = "") -> Text {
+  var session = ui.Session.new((80, @rows))
+  _ = session.render((edit provider) => with ui.View = edit provider { view.show(edit @app) })
+  session.send_keys(keys)
+  session.render((edit provider) => with ui.View = edit provider { view.show(edit @app) }).text()
+}
+
+// The model ticks whenever the game has drawn what the model's next tick would. So the two end
+// alike only if every tick was drawn, and came after all that the player had done by then, in
+// order.
+fn modeled(take actions: Deque<(Duration, Action)>, margin: Duration) -> App {
+  var model = Model { app: App.new(3) }, pane = tui.Pane.new(80, 24, 0), last_tick = 1s
+  _ = model.screen("\r\r")
+  for drawing in Drawings.all() {
+    while actions.first() is some((at, action)) and at + margin <= drawing.offered {
+      model.act(action)
+      _ = actions.pop_front()
+    }
+
+    _ = pane.push(drawing.bytes)
+    var ticked = copy model
+    ticked.app.tick()
+    if model.app.screen is :feeding and ticked.screen() == pane.frame(0).text() {
+      expect drawing.offered - last_tick >= 200ms  // It never catches up.
+      (model, last_tick) = (ticked, drawing.offered)
+    }
+  }
+
+  for (_, action) in actions { model.act(action) }
+  model.app
+}
+
+type Steps = List<(u8, Action)> where it.size <= 12
+type Rate = Int where 10_000 <= it <= 100_000
+
+test "however the terminal lags, all that the player has done counts before the river moves" (
+  steps: Steps,
+  rate: Rate?,
+) {
+  set_time_limit(120s)
+  sim.set_max_delay(0ms)  // A tick is timed by its drawing, so that has to be offered at once.
+  var time = 1s, actions = Deque<(Duration, Action)>(), freezes = List<Freeze>()
+  for (delay, action) in steps + [(u8(0), Action.restore)] {
+    time = time + 3ms * (1 + Int(delay))
+    actions.push_back((time, action))
+    match action {
+      :freeze(length) => freezes.push(freeze(time, 5ms * Int(length)))
+      :shrink | :restore => {
+        Terminal.after(time, 80, if action is :shrink { 23 } else { 24 })
+        Signals.after(time, :winch)
+      }
+      else => Stdin.after(time, key_for(action))
+    }
+  }
+
+  played = play_until(time + 2s, freezes, rate)
+
+  // What comes in the same millisecond as a tick may count before it or after it.
+  expect [0ms, 1ms].any(margin => {
+    expected = modeled(actions, margin)
+    played.screen == expected.screen and played.game.tide == expected.game.tide
+  })
 }
