@@ -11,7 +11,7 @@ None.
 5. **Their shells are my only warning.** Nothing else on the screen gives the water away during a tide, until I swallow it.
 6. **The replay tells the truth.** It shows the water that was there, and blames each false alarm on the clam that started it.
 7. **Every tide can be survived,** but not by staying shut, and no game is won by staying open.
-8. **If I hold Space during a tide, I end up shut,** and stay shut for as long as I hold it, even if my terminal is too small for a while.
+8. **If I hold Space during a tide, I end up shut,** and stay shut for as long as I hold it, even if my terminal lags or is too small for a while.
 9. **No Space is ever ignored while I'm open** in a running tide.
 10. **My score is all that I ate,** and it stays on the screen until I ask for a new river or quit.
 11. **The notebook knows only my guesses and what finished tides' replays show.** It tells me nothing of an unfinished tide's water, and never peeks at a temperament.
@@ -19,6 +19,7 @@ None.
 13. **Sitting out never starves me.**
 14. **Sitting out changes nothing in the water or in what my neighbors do,** in this tide or a later one.
 15. **`n` never deals the river that has just ended.**
+16. **A key that has reached the game takes effect before the river moves again,** however slowly my terminal draws.
 
 ## Other rules
 - A tick is 0.2 seconds, and a tide is 250 ticks. The replay runs at double speed.
@@ -47,5 +48,7 @@ None.
 - Every screen lists Tab if it works there, and "s sit out" just when that works. The replay calls the notebook "notes", to fit 80 columns.
 - With `NO_COLOR`, the player's lane looks like the others, so no screen names a color or a shade.
 - Enter does nothing on the game's last screen, and `n` does nothing on any other.
-- While the terminal is too small, a replay waits, and then goes on by itself.
+- While the terminal is too small or lags, a replay waits, and then goes on by itself.
+- A tick that falls due while the terminal lags is put off to the clock's next beat, so a terminal that's always slow makes a tide longer.
+- Resizes during a lag count in order with the keys. Quitting waits its turn too.
 - A tide that's paused before its first tick, by a key or by a terminal that's too small, shows its opening hint in place of "Paused."

@@ -35,6 +35,8 @@ You can hold Space to stay shut. A terminal can't tell a held key from fast taps
 
 If the terminal gets too small, a running tide pauses, just as if you had pressed `p`, and only quitting works until there's room again. A Space that resumes a tide counts as the last Space, so you can hold it all the way through.
 
+While the terminal won't take what the game draws, the river waits. Keys that you press meanwhile take effect, in order, before it moves again, and it then goes on by itself at the usual pace. That wait isn't a pause, so the last Space still counts. The game can't know of a delay in keys that haven't reached it, or in output that the terminal has taken but not yet shown, so the river runs on through those.
+
 Foul water that reaches you is at least three lanes wide, apart from its ragged ends, and moves with the flecks. Grit is narrower, and panic is usually faster.
 
 ## The notebook
@@ -86,6 +88,7 @@ Two jobs that several proofs rely on are only tested. One is deciding when a tid
 ## What's only tested
 - Reading the keys, in small letters or capitals, quitting, the clock, and putting the page on the terminal.
 - That a terminal that's too small pauses a running tide.
+- That the river waits for a terminal that lags, takes your keys first, and never catches up. Holding Space through a lag relies on that.
 - The keys that begin or resume a tide, go on from its results, and move through the replay.
 - That each screen draws what it should. That includes the flecks' speed, the meters, when "s sit out" is listed, the results, the `!` beside each marked clam, the notebook's entries, the guesses on the river, the score and the right and wrong guesses on the last screen, and the replay's water, timeline, tags and lists.
 - That the colors can be told apart on a terminal that has only 16 or 256, and that no screen names a color.

@@ -8,6 +8,7 @@ import terminal
 import extra/term_ui as ui
 import ./app { App }
 import ./game
+import ./lag { Backlog }
 import ./view
 
 // Feed for as long as you dare, judging unseen foul water by the way your neighbors snap shut.
@@ -24,9 +25,11 @@ const time_to_stop = 5s
 fn run_on_screen(edit app: App) -> ui.Ending {
   (ending, received) = terminal.full_screen(time_to_stop, screen => with ScreenIo = screen.io() {
     options = ui.Options { uses_mouse: false }
-    ui.run(edit app, options, (edit draft, edit provider) => with ui.View = edit provider {
-      view.show(edit draft)
-    })
+    with Backlog = lag.Saved.new(), ScreenIo = lag.Listener {} {
+      ui.run(edit app, options, (edit draft, edit provider) => with ui.View = edit provider {
+        view.show(edit draft, Backlog.is_caught_up())
+      })
+    }
   })
 
   // If a signal stopped the program, it exits by that signal once main has returned.

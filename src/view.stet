@@ -29,11 +29,11 @@ const buttons: List<(tui.Key, Button)> = [
 
 // This runs again after every key or timer, so the state may change only inside a handler, or in a
 // way that's harmless to repeat.
-pub fn show(edit state: App) {
+pub fn show(edit state: App, is_caught_up: Bool = true) {
   if is_pressed(:char('q')) { ui.quit() }
   ui.with_size((columns, rows) => {
     if columns >= page.width and rows >= page.height {
-      play(edit state)
+      play(edit state, is_caught_up)
     } else {
       if state.screen is :feeding { state.press(:pause) }
       ui.text(
@@ -49,12 +49,16 @@ fn is_pressed(key: tui.Key) -> Bool {
     or (key is :char(letter) and letter is 'a'..='z' and ui.is_pressed(:char(letter.upper_ascii())))
 }
 
-fn play(edit state: App) {
+fn play(edit state: App, is_caught_up: Bool) {
   for (key, button) in buttons {
     if is_pressed(key) { state.press(button) }
   }
 
-  if state.tick_period() is some(period) and ui.every("tick", period) { state.tick() }
+  // The clock keeps its beat, but the river misses any that comes while the terminal is behind.
+  if state.tick_period() is some(period) and ui.every("tick", period) and is_caught_up {
+    state.tick()
+  }
+
   ui.canvas((edit frame) => page_for(state).center_on(edit frame))
 }
 
