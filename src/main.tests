@@ -172,6 +172,20 @@ test "a signal ends the game while the terminal is frozen" {
   expect Terminal.mode is :normal and Signals.exit_signal == :term
 }
 
+fn resize(time: Duration, rows: Int) {
+  Terminal.after(time, 80, rows)
+  Signals.after(time, :winch)
+}
+
+test "a key or a tick that comes together with a resize goes by the new size" {
+  sim.set_max_delay(0ms)
+  resize(1600ms, 23)
+  resize(2s, 24)
+  Stdin.after(2s, "\r")
+  app = play_until(2100ms)
+  expect app.game.tide.now.tick == 2 and app.screen is :feeding
+}
+
 type Action = space | close | open | pause | enter | shrink | restore | freeze(u8)
 
 table key_for(action: Action) -> Str {
@@ -239,10 +253,8 @@ test "however the terminal lags, all that the player has done counts before the 
     actions.push_back((time, action))
     match action {
       :freeze(length) => freezes.push(freeze(time, 5ms * Int(length)))
-      :shrink | :restore => {
-        Terminal.after(time, 80, if action is :shrink { 23 } else { 24 })
-        Signals.after(time, :winch)
-      }
+      :shrink => resize(time, 23)
+      :restore => resize(time, 24)
       else => Stdin.after(time, key_for(action))
     }
   }
