@@ -27,7 +27,7 @@ fn run_on_screen(edit app: App) -> ui.Ending {
     options = ui.Options { uses_mouse: false }
     with Backlog = lag.Saved.new(), ScreenIo = lag.Listener {} {
       ui.run(edit app, options, (edit draft, edit provider) => with ui.View = edit provider {
-        view.show(edit draft, Backlog.is_caught_up())
+        view.show(edit draft, ScreenIo.size(), Backlog.is_caught_up())
       })
     }
   })

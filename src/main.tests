@@ -208,9 +208,15 @@ fn Model.act(edit self, action: Action) {
 
 fn Model.screen(edit self, keys: Str = "") -> Text {
   var session = ui.Session.new((80, @rows))
-  _ = session.render((edit provider) => with ui.View = edit provider { view.show(edit @app) })
+  _ = @render(edit session)
   session.send_keys(keys)
-  session.render((edit provider) => with ui.View = edit provider { view.show(edit @app) }).text()
+  @render(edit session).text()
+}
+
+fn Model.render(edit self, edit session: ui.Session) -> tui.Frame {
+  session.render((edit provider) => with ui.View = edit provider {
+    view.show(edit @app, (80, @rows), is_caught_up: true)
+  })
 }
 
 // The model ticks whenever the game has drawn what the model's next tick would. So the two end

@@ -29,18 +29,26 @@ const buttons: List<(tui.Key, Button)> = [
 
 // This runs again after every key or timer, so the state may change only inside a handler, or in a
 // way that's harmless to repeat.
-pub fn show(edit state: App, is_caught_up: Bool = true) {
+pub fn show(edit state: App, size: (Int, Int), is_caught_up: Bool) {
   if is_pressed(:char('q')) { ui.quit() }
-  ui.with_size((columns, rows) => {
-    if columns >= page.width and rows >= page.height {
-      play(edit state, is_caught_up)
-    } else {
-      if state.screen is :feeding { state.press(:pause) }
-      ui.text(
-        "The river needs {page.width} columns and {page.height} rows, and waits until it has them. Press q to quit."
-      )
-    }
-  })
+
+  // `ui.with_size` would still give the old size to a key or a tick that came with a resize.
+  (columns, rows) = size
+  has_room = columns >= page.width and rows >= page.height
+
+  // A key is offered only if the last frame asked for it, so this asks even if there's no room.
+  for (key, button) in buttons {
+    if is_pressed(key) and has_room { state.press(button) }
+  }
+
+  if has_room {
+    play(edit state, is_caught_up)
+  } else {
+    if state.screen is :feeding { state.press(:pause) }
+    ui.text(
+      "The river needs {page.width} columns and {page.height} rows, and waits until it has them. Press q to quit."
+    )
+  }
 }
 
 // A letter counts in either case, so that Caps Lock changes nothing.
@@ -50,10 +58,6 @@ fn is_pressed(key: tui.Key) -> Bool {
 }
 
 fn play(edit state: App, is_caught_up: Bool) {
-  for (key, button) in buttons {
-    if is_pressed(key) { state.press(button) }
-  }
-
   // The clock keeps its beat, but the river misses any that comes while the terminal is behind.
   if state.tick_period() is some(period) and ui.every("tick", period) and is_caught_up {
     state.tick()

@@ -9,7 +9,7 @@ import ./reading { as_shown }
 import ./snaps
 
 // Plays the game by its keys, with no terminal.
-type Sitting { state: App, session: ui.Session }
+type Sitting { state: App, session: ui.Session, size: (Int, Int) = (80, 24) }
 
 fn Sitting.new(seed: u64 = 1) -> Sitting {
   var sitting = Sitting { state: App.new(seed), session: ui.Session.new((80, 24)) }
@@ -33,7 +33,14 @@ fn Sitting.replaying() -> Sitting {
 }
 
 fn Sitting.frame(edit self) -> tui.Frame {
-  @session.render((edit provider) => with ui.View = edit provider { show(edit @state) })
+  @session.render((edit provider) => with ui.View = edit provider {
+    show(edit @state, @size, is_caught_up: true)
+  })
+}
+
+fn Sitting.resize(edit self, size: (Int, Int)) {
+  @size = size
+  @session.resize(size)
 }
 
 fn Sitting.shows(edit self, text: Str) -> Bool { @frame().text().contains(text) }
@@ -188,9 +195,9 @@ test "Spaces before a pause don't count, once Enter or p has ended it" {
 test "a held Space keeps the shell shut when a terminal that was too small grows again" {
   var sitting = Sitting.feeding(3)
   for tick in 5..=10 { sitting.press_after(tick, " ") }
-  sitting.session.resize((79, 24))
+  sitting.resize((79, 24))
   sitting.wait(10)
-  sitting.session.resize((80, 24))
+  sitting.resize((80, 24))
   expect sitting.shows("Paused.")
   for _ in 0..3 {
     sitting.press(" ")
@@ -524,17 +531,17 @@ test "no screen of a game that's won, starved or poisoned names a color or a sha
 test "the river waits while the terminal is too small, and is centered in a large one" {
   var sitting = Sitting.feeding()
   sitting.wait(2)
-  sitting.session.resize(each((79, 24), (80, 23)))
+  sitting.resize(each((79, 24), (80, 23)))
   expect sitting.shows("needs 80 columns and 24 rows")
   sitting.wait(10)
-  sitting.session.resize((100, 30))
+  sitting.resize((100, 30))
   expect sitting.shows(" 2 of 120")
   expect sitting.frame().text().lines()[3].starts_with("{" ".repeat(11)}LAST CLAM OPEN")
 }
 
 test "q quits however small the terminal is" {
   var sitting = Sitting.new()
-  sitting.session.resize(each((0, 0), (1, 1), (80, 24)))
+  sitting.resize(each((0, 0), (1, 1), (80, 24)))
   sitting.press(each("q", "Q"))
   expect sitting.session.has_quit()
 }
@@ -972,7 +979,7 @@ test "with Caps Lock on, the player can pause, guess, sit out and quit" {
 
 // Returns the page after a key on a terminal of this size, and whether the key quit.
 fn after_key(state: App, size: (Int, Int), key: Str) -> (Text, Bool) {
-  var sitting = Sitting { state, session: ui.Session.new(size) }
+  var sitting = Sitting { state, session: ui.Session.new(size), size }
   _ = sitting.frame()
   sitting.press(key)
   (page_for(sitting.state).frame.text(), sitting.session.has_quit())
@@ -1009,10 +1016,10 @@ test "every capital does just what its small letter does, on every screen and at
 test "a terminal that's too small pauses the tide, until the player resumes it" {
   var sitting = Sitting.feeding(3)
   sitting.wait(45)
-  sitting.session.resize(each((80, 23), (79, 24)))
+  sitting.resize(each((80, 23), (79, 24)))
   expect sitting.shows("needs 80 columns and 24 rows")
   sitting.press("p{down}")
-  sitting.session.resize((80, 24))
+  sitting.resize((80, 24))
   for ticks in [0, 15] {
     sitting.wait(ticks)
     expect sitting.shows("Paused.") and sitting.shows(" 45 of 120") and sitting.shows("40 of 40")
@@ -1036,9 +1043,9 @@ test "a held Space resumes the tide once there's room again, and keeps the shell
   var sitting = Sitting.feeding(3)
   sitting.wait(30)
   while sitting.state.game.tide.now.tick < 45 { sitting.hold_space(1) }
-  sitting.session.resize((80, 23))
+  sitting.resize((80, 23))
   sitting.hold_space(30)
-  sitting.session.resize((80, 24))
+  sitting.resize((80, 24))
   expect sitting.shows("Paused.")
   sitting.hold_space(1)
   expect sitting.shows("Shut tight")
@@ -1073,11 +1080,11 @@ test "once the terminal has been too small, a tide waits as p leaves it, and oth
   if expected.screen is :feeding { expected.press(:pause) }
 
   (columns, rows) = (Int(size.0), Int(size.1))
-  sitting.session.resize(if is_narrow { (columns % 80, rows) } else { (columns, rows % 24) })
+  sitting.resize(if is_narrow { (columns % 80, rows) } else { (columns, rows % 24) })
   _ = sitting.frame()
   sitting.press(" \rpsn{tab}j{down}")
   sitting.wait(2)
-  sitting.session.resize((80, 24))
+  sitting.resize((80, 24))
   expect sitting.frame().runs() == page_for(expected).frame.runs()
   expect sitting.state.screen == expected.screen and sitting.state.game.tide == expected.game.tide
 }
