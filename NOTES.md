@@ -1,7 +1,7 @@
 # Notes
 
 ## Open questions
-None.
+- Should a tide that's paused before its first tick say "Paused."? After `p` it shows its opening hint and "Enter begin", so it does the same after the terminal was too small.
 
 ## Rules that must always hold
 1. **Foul water comes from upstream.** It travels with the current, and never appears in midstream.
@@ -51,4 +51,3 @@ None.
 - While the terminal is too small or lags, a replay waits, and then goes on by itself.
 - A tick that falls due while the terminal lags is put off to the clock's next beat, so a terminal that's always slow makes a tide longer.
 - Resizes during a lag count in order with the keys. Quitting waits its turn too.
-- A tide that's paused before its first tick, by a key or by a terminal that's too small, shows its opening hint in place of "Paused."

@@ -66,7 +66,7 @@ Two jobs that several proofs rely on are only tested. One is deciding when a tid
 - **Food and harm.** Each tick that your shell isn't shut adds one harm if your cell is foul, and otherwise one food. A tick spent shut adds neither. Beginning the next tide keeps your health as it was.
 - **Closing.** The shell takes four ticks to close, and no key can hurry or stop it. Apart from `s`, a key during a tide changes nothing in the river but your shell, and nothing moves while it's paused.
 - **Space.** In a running tide, Space always starts to close an open shell. It opens a shut one just when two ticks have run since the last Space, or there's been none since the tide began or resumed. A Space that resumes the tide counts as one.
-- **Holding Space.** If Space repeats at least once between ticks, you're shut within five ticks and stay shut. That holds through any pause, if one repeat resumes the tide and another comes before its next tick. The first press can still open a shell that was shut.
+- **Holding Space.** If Space repeats at least once between ticks, you're shut within five ticks and stay shut. That holds through pauses by `p` too, if one repeat resumes the tide and another comes before its next tick. The first press can still open a shell that was shut.
 - **Sitting out.** `s` works just when you've eaten enough in a running or paused tide, with the notebook closed. It closes your shell at the usual pace, keeps it shut to the tide's end, and goes to the results. It never starves you, but you can be harmed or poisoned as you close. If you were already shut, you end the tide fed and with the same health.
 - **The river without you.** Sitting out changes nothing in the water or in what your neighbors do, in this tide or a later one.
 - **The neighbors.** A reliable clam shuts just for foul water in its cell, and a jumpy one for foul or gritty water there. A copycat shuts just for a neighbor that's been shut for three ticks, up to nine columns upstream in its own lane or one beside it. Each reopens three ticks after its last fright.
@@ -87,7 +87,7 @@ Two jobs that several proofs rely on are only tested. One is deciding when a tid
 
 ## What's only tested
 - Reading the keys, in small letters or capitals, quitting, the clock, and putting the page on the terminal.
-- That a terminal that's too small pauses a running tide.
+- That a terminal that's too small pauses a running tide as `p` does.
 - That the river waits for a terminal that lags, takes your keys first, and never catches up. Holding Space through a lag relies on that.
 - The keys that begin or resume a tide, go on from its results, and move through the replay.
 - That each screen draws what it should. That includes the flecks' speed, the meters, when "s sit out" is listed, the results, the `!` beside each marked clam, the notebook's entries, the guesses on the river, the score and the right and wrong guesses on the last screen, and the replay's water, timeline, tags and lists.
