@@ -1,8 +1,5 @@
 # Notes
 
-## Open questions
-- Should a tide that's paused before its first tick say "Paused."? After `p` it shows its opening hint and "Enter begin", so it does the same after the terminal was too small.
-
 ## Rules that must always hold
 1. **Foul water comes from upstream.** It travels with the current, and never appears in midstream.
 2. **Every tick that I'm open feeds me or harms me,** by the water in my own cell. Nothing gets in while I'm shut.
@@ -26,6 +23,7 @@
 - A game has five tides, and you can starve or be poisoned first. Only the player's food and harm are counted.
 - The tides need 120, 135, 145, 155 and 160 food, and bring more and more patches. Extra food counts for the score, but not toward the next tide.
 - Health starts at 40, falls by one for each harm, and never recovers. At 0 the tide stops at once, and it still has a replay.
+- A tide that's paused before its first tick shows its opening hint and "Enter begin", and not "Paused."
 - A closing shell counts as open, for both food and harm.
 - A shut shell opens at once. A move that's made while the shell is closing is ignored, so a double tap can't reopen it.
 - Every Space during a tide counts as the last Space, whether or not it did anything. So does one that resumes it, after any kind of pause. Those from before the tide began or resumed don't count.
