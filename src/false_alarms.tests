@@ -1,6 +1,6 @@
 import ./bed
 import ./level { Level }
-import ./playing { new_tide, played }
+import ./test_helpers/playing { new_tide, played }
 import ./river { Lane }
 
 // Finds each snap that was neither copied nor in foul water, without reading any Alarm.

@@ -1,5 +1,5 @@
 import ./level { Level }
-import ./playing { foresees_foul_water }
+import ./test_helpers/playing { foresees_foul_water }
 
 // Plays a game to its end, and asks `wants_shut` before each tick.
 fn play(seed: u64, wants_shut: fn(Tide) -> Bool) -> Game {

@@ -4,9 +4,9 @@ import sockets { FakeSignals }
 import system { FakeEnv, FakeLog, FakeStdin, FakeStdout }
 import unix { FakeTerminal }
 import extra/tui
-import ./lagging { Drawings, Freeze, SlowOutput, screen_at }
+import ./test_helpers/slow_terminal { Drawings, Freeze, SlowOutput, screen_at }
 
-with Drawings = lagging.Record.new(),
+with Drawings = slow_terminal.Record.new(),
   Env = FakeEnv.new(),
   Log = FakeLog.new(),
   Signals = FakeSignals.new(),

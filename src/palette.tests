@@ -1,5 +1,5 @@
 import colors { ColorSupport }
-import ./reading { as_shown }
+import ./test_helpers/reading { as_shown }
 
 test "colors that mean different things look different, however few the terminal has" {
   support: ColorSupport = each(:ansi16, :ansi256, :true_color)

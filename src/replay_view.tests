@@ -1,8 +1,8 @@
 import extra/tui { Frame }
 import ./game { Game }
 import ./level { Level }
-import ./playing { foresees_foul_water, new_tide, played }
-import ./reading { cells_of, text_at }
+import ./test_helpers/playing { foresees_foul_water, new_tide, played }
+import ./test_helpers/reading { cells_of, text_at }
 import ./river { Lane, Spot }
 
 // The player shuts for 20 ticks in each 50, whatever the water, and so is fed, harmed and shut.

@@ -1,5 +1,5 @@
 import ./notebook { no_guesses }
-import ./playing { new_tide, played }
+import ./test_helpers/playing { new_tide, played }
 
 test "culprits are listed with the worst first" {
   alarms = [

@@ -1,6 +1,6 @@
 import ./notebook { no_guesses }
-import ./playing { new_tide, played }
-import ./reading { as_shown, cells_of, text_at }
+import ./test_helpers/playing { new_tide, played }
+import ./test_helpers/reading { as_shown, cells_of, text_at }
 
 test "every clam is drawn whole, with its initial" (seed: u64, home: river.Lane) {
   text = murky(Sighting.new(new_tide(seed, home: home).now), [], no_guesses, false).text()

@@ -1,5 +1,5 @@
 import ./level { Level }
-import ./playing { new_tide, played }
+import ./test_helpers/playing { new_tide, played }
 
 test "a reliable clam snaps only in foul water, and a jumpy one never in clean" (
   seed: u64,

@@ -1,4 +1,4 @@
-import ./playing { new_tide, played }
+import ./test_helpers/playing { new_tide, played }
 import ./river { Spot }
 
 test "staying shut starves" (seed: u64, level: Level) {

@@ -4,8 +4,8 @@ import ./clam
 import ./false_alarms
 import ./game { Ending }
 import ./palette
-import ./playing { foresees_foul_water }
-import ./reading { as_shown }
+import ./test_helpers/playing { foresees_foul_water }
+import ./test_helpers/reading { as_shown }
 import ./snaps
 
 // Plays the game by its keys, with no terminal.

@@ -1,9 +1,9 @@
 // Helpers for tests that play whole tides.
 import random
-import ./bed
-import ./level { Level }
-import ./river { Lane, Spot }
-import ./tide { Tide }
+import ../bed
+import ../level { Level }
+import ../river { Lane, Spot }
+import ../tide { Tide }
 
 pub fn new_tide(seed: u64, level: Level = :neap, home: Lane = 3, health: Size = 1000) -> Tide {
   var rng = random.new(seed)
