@@ -4,6 +4,7 @@ import sockets { FakeSignals }
 import system { FakeEnv, FakeLog, FakeStdin, FakeStdout }
 import unix { FakeTerminal }
 import extra/tui
+import ./test_helpers/keys { down, up }
 import ./test_helpers/slow_terminal { Drawings, Freeze, SlowOutput, screen_at }
 
 with Drawings = slow_terminal.Record.new(),
@@ -63,8 +64,6 @@ test "the first hint is the same with or without color" {
   expect Stdout.out.contains("48;5;") == has_color
   expect Stdout.out.contains("The water in your own lane is coming to you. Watch who shuts in it.")
 }
-
-const down = "\x1b[B"
 
 // Just after this many ticks, if the terminal has kept up. The tide begins at one second.
 fn after_tick(tick: Int) -> Duration { 1010ms + 200ms * tick }
@@ -145,7 +144,7 @@ test "a tide takes 50 seconds on a terminal that keeps up, whatever key is held"
 test "a key that's drawn just before a tick doesn't hold the tick back" {
   sim.set_max_delay(0ms)  // A terminal that keeps up takes a drawing with no wait at all.
   for tick in 1..=30 {
-    Stdin.after(1s + 200ms * tick - 2ms, if tick % 5 == 0 { "\x1b[A" } else { down })
+    Stdin.after(1s + 200ms * tick - 2ms, if tick % 5 == 0 { up } else { down })
   }
 
   expect play_until(after_tick(30)).game.tide.now.tick == 30
@@ -191,7 +190,7 @@ type Action = space | close | open | pause | enter | shrink | restore | freeze(u
 table key_for(action: Action) -> Str {
   :space => " "
   :close => down
-  :open  => "\x1b[A"
+  :open  => up
   :pause => "p"
   :enter => "\r"
   else   => ""

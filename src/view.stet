@@ -66,7 +66,7 @@ fn play(edit state: App, is_caught_up: Bool) {
   ui.canvas((edit frame) => page_for(state).center_on(edit frame))
 }
 
-fn page_for(state: App) -> Page {
+pub fn page_for(state: App) -> Page {
   guesses = state.notebook.guesses
   if state.notebook.picked is some(picked) {
     return notebook_view.show(Senses.new(state.game), guesses, picked)

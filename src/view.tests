@@ -4,64 +4,11 @@ import ./clam
 import ./false_alarms
 import ./game { Ending }
 import ./palette
+import ./test_helpers/keys { down, left, right, tab, up }
 import ./test_helpers/playing { foresees_foul_water }
-import ./test_helpers/reading { as_shown }
+import ./test_helpers/reading { as_shown, marked_on }
+import ./test_helpers/sitting { Sitting, blank_entries }
 import ./snaps
-
-// Plays the game by its keys, with no terminal.
-type Sitting { state: App, session: ui.Session, size: (Int, Int) = (80, 24) }
-
-fn Sitting.new(seed: u64 = 1) -> Sitting {
-  var sitting = Sitting { state: App.new(seed), session: ui.Session.new((80, 24)) }
-  _ = sitting.frame()
-  sitting
-}
-
-// The first tide has just begun.
-fn Sitting.feeding(seed: u64 = 1) -> Sitting {
-  var sitting = Sitting.new(seed)
-  sitting.press("\r\r")
-  sitting
-}
-
-// The player stayed open all through the first tide, and its replay has just begun.
-fn Sitting.replaying() -> Sitting {
-  var sitting = Sitting.feeding()
-  sitting.wait(250)
-  sitting.press("\r")
-  sitting
-}
-
-fn Sitting.frame(edit self) -> tui.Frame {
-  @session.render((edit provider) => with ui.View = edit provider {
-    show(edit @state, @size, is_caught_up: true)
-  })
-}
-
-fn Sitting.resize(edit self, size: (Int, Int)) {
-  @size = size
-  @session.resize(size)
-}
-
-fn Sitting.shows(edit self, text: Str) -> Bool { @frame().text().contains(text) }
-
-fn Sitting.press(edit self, keys: Str) {
-  @session.send_keys(keys)
-  _ = @frame()
-}
-
-fn Sitting.wait(edit self, ticks: Int) {
-  for _ in 0..ticks {
-    @session.advance(200ms)
-    _ = @frame()
-  }
-}
-
-// Lets the tide run until this many of its ticks have, and then presses the keys.
-fn Sitting.press_after(edit self, tick: Int, keys: Str) {
-  @wait(tick - @state.game.tide.now.tick)
-  @press(keys)
-}
 
 fn words_on(state: App) -> List<Text> {
   page_for(state).frame.text().lower_ascii().words().map(word => "{word}")
@@ -73,44 +20,6 @@ fn with_notebook(take state: App) -> App {
 }
 
 const a_guess: List<Button> = [:notebook, :guess(:jumpy), :notebook]
-
-// The initials of the clams that have a `!` on the page.
-fn marked_on(state: App) -> Text {
-  text = page_for(state).frame.text()
-  initials = List.filled_by(clam.count, id => "{bed.initial(id)}")
-  initials.filter(initial => text.contains("{initial}▆!")).join("")
-}
-
-// The name, with its signs, that the notebook has in brackets.
-fn Sitting.picked(edit self) -> Text {
-  (_, rest) = @frame().text().cut('[')
-  "{(rest else panic("no clam is picked")).cut(']').0}"
-}
-
-// Reads the notebook lane by lane, as in "Dot! ▒3 :1 ~0".
-fn Sitting.entries(edit self) -> List<Text> {
-  expect @shows("Notebook")
-  @frame().text().lines()[2..16].chunks(2).list().flat_map(rows => {
-    titles = rows[0].words().filter(word => word != "YOU").map(word => word.trim_chars(brackets))
-    counts = rows[1].words().list().chunks(3).map(signs => signs.join(" "))
-    expect titles.size == counts.size
-    List.filled_by(titles.size, index => "{titles[index]} {counts[index]}")
-  })
-}
-
-fn Sitting.has_entries(edit self, wanted: [Str]) -> Bool {
-  entries = @entries()
-  wanted.all(entry => entries.has(entry))
-}
-
-const brackets = ascii_set("[]")
-const blank_entries = List.filled_by(clam.count, id => "{bed.name(id)} ▒0 :0 ~0")
-
-const up = "\x1b[A"
-const down = "\x1b[B"
-const right = "\x1b[C"
-const left = "\x1b[D"
-const tab = "\t"
 
 test "after the title, the tide waits for the player, and then brings five food a second" {
   var sitting = Sitting.new()
@@ -789,8 +698,6 @@ test "the notebook has room for three digits in every count, beside a mark and a
   expect text.count(" ▒315 :315 ~315") == 24 and text.count("!=") == 24 and text.contains("YOU")
 }
 
-fn Sitting.key_line(edit self) -> Text { "{@frame().text().lines()[23].trim()}" }
-
 // s isn't listed, and pressing it changes neither the screen nor the tide.
 fn Sitting.ignores_s(edit self) -> Bool {
   if @shows("sit out") { return false }
@@ -1028,15 +935,6 @@ test "a terminal that's too small pauses the tide, until the player resumes it" 
   sitting.press("\r")
   sitting.wait(205)
   expect sitting.shows("Food   232,") and sitting.shows("Harm   18,")
-}
-
-// Space repeats 30 times a second.
-fn Sitting.hold_space(edit self, repeats: Int) {
-  for _ in 0..repeats {
-    @press(" ")
-    @session.advance(1s / 30)
-    _ = @frame()
-  }
 }
 
 test "a held Space resumes the tide once there's room again, and keeps the shell shut" {

@@ -1,6 +1,10 @@
-// Helpers for tests that read a frame by its rows and columns, with its colors.
+// Helpers for tests that read what's drawn: its rows and columns, its colors and its marks.
 import colors { ColorSupport }
 import extra/tui { Frame, Style }
+import ../app { App }
+import ../bed
+import ../clam
+import ../view { page_for }
 
 pub data Cell { char: Char, style: Style }
 
@@ -20,4 +24,11 @@ pub fn as_shown(style: Style, support: ColorSupport) -> Style {
   var terminal = tui.Pane.new(1, 1, 0)
   _ = terminal.push(tui.format_runs([tui.Run { text: "x", style }], support))
   cells_of(terminal.frame(0))[0][0].style
+}
+
+// The initials of the clams that have a `!` on the page.
+pub fn marked_on(state: App) -> Text {
+  text = page_for(state).frame.text()
+  initials = List.filled_by(clam.count, id => "{bed.initial(id)}")
+  initials.filter(initial => text.contains("{initial}▆!")).join("")
 }
