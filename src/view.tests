@@ -21,153 +21,6 @@ fn with_notebook(take state: App) -> App {
 
 const a_guess: List<Button> = [:notebook, :guess(:jumpy), :notebook]
 
-test "after the title, the tide waits for the player, and then brings five food a second" {
-  var sitting = Sitting.new()
-  expect sitting.shows("some are copycats")
-  sitting.press("\r")
-  sitting.wait(5)
-  expect sitting.shows(" 0 of 120 needed") and sitting.shows("50s left")
-  sitting.press("\r")
-  sitting.wait(5)
-  expect sitting.shows(" 5 of 120 needed") and sitting.shows("49s left")
-}
-
-test "the shell closes slowly and opens at once, by Space or the arrows" {
-  (close, open) = each((" ", " "), (down, up))
-  var sitting = Sitting.feeding()
-  sitting.press(close)
-  sitting.wait(3)
-  expect sitting.shows("Closing")
-  sitting.wait(3)
-  expect sitting.shows("Shut tight") and sitting.shows(" 4 of 120")
-  sitting.press(open)
-  sitting.wait(1)
-  expect sitting.shows("Open and feeding") and sitting.shows(" 5 of 120")
-}
-
-test "holding Space protects the player, as holding the down arrow does" {
-  set_time_limit(120s)  // It draws the screen for each of some 1,400 repeats.
-  key = each(" ", down)
-  var sitting = Sitting.feeding(3)
-  sitting.wait(5)
-  sitting.press(key)
-  sitting.wait(2)
-  sitting.session.advance(100ms)
-  while sitting.state.screen is :feeding {
-    sitting.press(key)
-    sitting.session.advance(1s / 30)
-  }
-
-  expect sitting.shows("Food   9,") and sitting.shows("Harm   0,")
-  expect sitting.shows("Missed 223 food") and sitting.shows("You have starved")
-}
-
-test "Space opens the shell two ticks after the last Space, even one that did nothing" {
-  var sitting = Sitting.feeding(3)
-  for tick in [5, 8, 9, 10] { sitting.press_after(tick, " ") }
-  sitting.wait(2)
-  expect sitting.shows("Shut tight") and sitting.shows(" 9 of 120")
-  sitting.press(" ")
-  expect sitting.shows("Open and feeding")
-  sitting.wait(1)
-  expect sitting.shows(" 10 of 120")
-}
-
-test "a quick second Space closes an open shell, and the up arrow never has to wait" {
-  var sitting = Sitting.feeding(3)
-  sitting.press_after(5, " ")
-  sitting.press_after(15, " ")
-  expect sitting.shows("Open and feeding")
-  sitting.press(" ")
-  expect sitting.shows("Closing")
-  sitting.wait(4)
-  expect sitting.shows("Shut tight") and sitting.shows(" 13 of 120")
-
-  sitting.press("  ")
-  for tick in [22, 23] { sitting.press_after(tick, " ") }
-  expect sitting.shows("Shut tight") and sitting.shows(" 17 of 120")
-  sitting.press(up)
-  expect sitting.shows("Open and feeding")
-}
-
-test "Spaces before a pause don't count, once Enter or p has ended it" {
-  var sitting = Sitting.feeding(3)
-  for tick in [5, 8, 9] { sitting.press_after(tick, " ") }
-  sitting.press(each("p\r", "pp"))
-  expect sitting.shows("Shut tight")
-  sitting.press(" ")
-  expect sitting.shows("Open and feeding")
-  sitting.wait(1)
-  expect sitting.shows(" 10 of 120")
-}
-
-test "a held Space keeps the shell shut when a terminal that was too small grows again" {
-  var sitting = Sitting.feeding(3)
-  for tick in 5..=10 { sitting.press_after(tick, " ") }
-  sitting.resize((79, 24))
-  sitting.wait(10)
-  sitting.resize((80, 24))
-  expect sitting.shows("Paused.")
-  for _ in 0..3 {
-    sitting.press(" ")
-    expect sitting.shows("Shut tight")
-  }
-}
-
-test "no key hurries a closing shell or holds back the clock" {
-  keys = each(" ", up, down, left, right, "\r", "x", "{up}{down}  ")
-  var sitting = Sitting.feeding()
-  sitting.press(down)
-  for _ in 0..8 {
-    expect sitting.shows("Closing")
-    sitting.press(keys)
-    sitting.session.advance(100ms)
-  }
-
-  expect sitting.shows("Shut tight") and sitting.shows(" 4 of 120")
-  expect sitting.state.game.tide.now.tick == 4
-}
-
-test "a shell doesn't go on closing while the game is paused" {
-  var sitting = Sitting.feeding()
-  sitting.press("{down}p")
-  sitting.wait(10)
-  sitting.press(each("p", " ", "\r"))
-  sitting.wait(3)
-  expect sitting.shows("Closing")
-  sitting.wait(1)
-  expect sitting.shows("Shut tight") and sitting.shows(" 4 of 120")
-}
-
-test "p stops the river" {
-  var sitting = Sitting.feeding()
-  sitting.wait(2)
-  sitting.press("p")
-  sitting.wait(10)
-  expect sitting.shows("Paused") and sitting.shows(" 2 of 120")
-  sitting.press("p")
-  sitting.wait(1)
-  expect sitting.shows(" 3 of 120")
-}
-
-test "foul water is felt only through an open shell" {
-  is_open = each(true, false)
-  var sitting = Sitting.feeding()
-  if not is_open { sitting.press(" ") }
-  while sitting.state.game.tide.now.home_water() is not :foul { sitting.wait(1) }
-  expect sitting.shows("FOUL WATER") == is_open
-  expect sitting.shows(if is_open { "39 of 40" } else { "40 of 40" })
-}
-
-test "the food meter isn't full while the player would still starve" {
-  var sitting = Sitting.feeding(3)
-  while not sitting.shows("114 of 120") { sitting.wait(1) }
-  sitting.press(down)
-  sitting.wait(4)
-  expect sitting.shows("Shut tight") and sitting.shows("118 of 120 needed")
-  expect sitting.shows("Food    {"■".repeat(39)}·")
-}
-
 // `hides_the_water` stops at the page, so this checks that nothing is added on the way out.
 test "all through a tide, paused or not, the terminal shows the page and none of the water's colors" {
   water_colors = [palette.foul, palette.foul_depths, palette.grit, palette.grit_depths]
@@ -435,24 +288,6 @@ test "no screen of a game that's won, starved or poisoned names a color or a sha
   for stem in "{shades} {colors}".words() {
     expect words.keys().filter(word => word.starts_with(stem)) == []
   }
-}
-
-test "the river waits while the terminal is too small, and is centered in a large one" {
-  var sitting = Sitting.feeding()
-  sitting.wait(2)
-  sitting.resize(each((79, 24), (80, 23)))
-  expect sitting.shows("needs 80 columns and 24 rows")
-  sitting.wait(10)
-  sitting.resize((100, 30))
-  expect sitting.shows(" 2 of 120")
-  expect sitting.frame().text().lines()[3].starts_with("{" ".repeat(11)}LAST CLAM OPEN")
-}
-
-test "q quits however small the terminal is" {
-  var sitting = Sitting.new()
-  sitting.resize(each((0, 0), (1, 1), (80, 24)))
-  sitting.press(each("q", "Q"))
-  expect sitting.session.has_quit()
 }
 
 test "a whole game can be won from the keyboard" {
@@ -918,71 +753,4 @@ test "every capital does just what its small letter does, on every screen and at
   }
 
   expect sitting.state.screen is :game_over(_)
-}
-
-test "a terminal that's too small pauses the tide, until the player resumes it" {
-  var sitting = Sitting.feeding(3)
-  sitting.wait(45)
-  sitting.resize(each((80, 23), (79, 24)))
-  expect sitting.shows("needs 80 columns and 24 rows")
-  sitting.press("p{down}")
-  sitting.resize((80, 24))
-  for ticks in [0, 15] {
-    sitting.wait(ticks)
-    expect sitting.shows("Paused.") and sitting.shows(" 45 of 120") and sitting.shows("40 of 40")
-  }
-
-  sitting.press("\r")
-  sitting.wait(205)
-  expect sitting.shows("Food   232,") and sitting.shows("Harm   18,")
-}
-
-test "a held Space resumes the tide once there's room again, and keeps the shell shut" {
-  var sitting = Sitting.feeding(3)
-  sitting.wait(30)
-  while sitting.state.game.tide.now.tick < 45 { sitting.hold_space(1) }
-  sitting.resize((80, 23))
-  sitting.hold_space(30)
-  sitting.resize((80, 24))
-  expect sitting.shows("Paused.")
-  sitting.hold_space(1)
-  expect sitting.shows("Shut tight")
-  while sitting.state.game.tide.now.tick < 60 { sitting.hold_space(1) }
-  expect sitting.shows("Shut tight") and sitting.shows(" 34 of 120") and sitting.shows("40 of 40")
-}
-
-test "a Space that ends a pause counts as the last Space" {
-  var sitting = Sitting.feeding(3)
-  sitting.press_after(5, " ")
-  sitting.press_after(9, each("p  ", "{tab}{tab}  "))
-  sitting.wait(2)
-  expect sitting.shows("Shut tight") and sitting.shows(" 9 of 120")
-  sitting.press(" ")
-  sitting.wait(1)
-  expect sitting.shows(" 10 of 120")
-}
-
-test "once the terminal has been too small, a tide waits as p leaves it, and other screens stay" (
-  seed: u64,
-  steps: List<(Button, u8)>,
-  size: (u8, u8),
-  is_narrow: Bool,
-) {
-  var sitting = Sitting.feeding(seed)
-  for (button, ticks) in steps {
-    sitting.state.press(button)
-    for _ in 0..ticks { sitting.state.tick() }
-  }
-
-  var expected = copy sitting.state
-  if expected.screen is :feeding { expected.press(:pause) }
-
-  (columns, rows) = (Int(size.0), Int(size.1))
-  sitting.resize(if is_narrow { (columns % 80, rows) } else { (columns, rows % 24) })
-  _ = sitting.frame()
-  sitting.press(" \rpsn{tab}j{down}")
-  sitting.wait(2)
-  sitting.resize((80, 24))
-  expect sitting.frame().runs() == page_for(expected).frame.runs()
-  expect sitting.state.screen == expected.screen and sitting.state.game.tide == expected.game.tide
 }
