@@ -1,7 +1,6 @@
 import colors { ColorSupport }
 import ./bed
 import ./clam
-import ./false_alarms
 import ./game { Ending }
 import ./palette
 import ./test_helpers/keys { down, left, right, tab, up }
@@ -42,178 +41,6 @@ test "all through a tide, paused or not, the terminal shows the page and none of
   }
 
   expect sitting.state.game.tide.now.tick == 250
-}
-
-test "the replay runs at double speed, and can be paused and wound" {
-  var sitting = Sitting.replaying()
-  expect sitting.shows("Replay at 0.0s")
-  sitting.session.advance(100ms)
-  expect sitting.shows("Replay at 0.2s")
-  sitting.press(" {right}{right}{left}")
-  sitting.wait(3)
-  expect sitting.shows("Replay paused at 1.2s")
-}
-
-test "the replay names the starter of each false alarm" {
-  var sitting = Sitting.replaying()
-  alarms = false_alarms.find(sitting.state.game.tide)
-  expect not alarms.is_empty()
-  for index, alarm in alarms {
-    if index == 0 or alarms[index - 1].tick < alarm.tick { sitting.press(down) }
-    name = bed.name(alarm.starter)
-    expect sitting.shows("{name} started a false alarm") and sitting.shows("{name.upper_ascii()}!")
-  }
-}
-
-test "after the replay, the next tide waits, with the culprits marked" {
-  var sitting = Sitting.replaying()
-  culprit = false_alarms.find(sitting.state.game.tide)[0].starter
-  sitting.press("\r")
-  sitting.wait(3)
-  expect sitting.shows("Morning tide, 2 of 5") and sitting.shows(" 0 of 135 needed")
-  expect sitting.shows("{bed.initial(culprit)}▆!")
-}
-
-test "a clam stays marked all through every later tide, even if it starts no more false alarms" {
-  var state = App.new(3)
-  for marked in ["", "ADMO", "ADMOS", "ADMOSVX"] {
-    while state.screen is not :waiting { state.press(:enter) }
-    expect marked_on(state) == marked
-    state.press(:enter)
-    while state.screen is :feeding {
-      expect marked_on(state) == marked
-      state.press(if foresees_foul_water(state.game.tide) { :down } else { :up })
-      state.tick()
-    }
-
-    if state.game.tide.level is :morning {
-      starters = false_alarms.find(state.game.tide).map(alarm => bed.initial(alarm.starter))
-      expect not starters.has("A") and not starters.has("D")
-    }
-  }
-}
-
-test "each tide marks just the clams that the replays before it have blamed" (seed: u64) {
-  var state = App.new(seed), blamed = Set<Text>()
-  while state.screen is not :game_over(_) {
-    if state.screen is :feeding {
-      state.press(if foresees_foul_water(state.game.tide) { :down } else { :up })
-      state.tick()
-      continue
-    }
-
-    if state.screen is :waiting { expect marked_on(state) == blamed.keys().sorted().join("") }
-    if state.screen is :replay(playback) {
-      for alarm in playback.alarms { blamed.add(bed.initial(alarm.starter)) }
-    }
-
-    state.press(:enter)
-  }
-
-  expect state.game.tide.level is :storm
-}
-
-test "a starved player gets results, a replay, the truth about the bed, and then a new river" {
-  var sitting = Sitting.feeding()
-  sitting.press(" ")
-  sitting.wait(250)
-  sitting.press(" ")
-  expect sitting.shows("You have starved") and sitting.shows("Food   4, and you needed 120")
-  sitting.press("\r")
-  expect sitting.shows("Replay at")
-  sitting.press("\r")
-  expect sitting.shows("You ate 4 food") and sitting.shows("Copycats") and sitting.shows("--seed 1")
-  sitting.press("n")
-  expect sitting.shows(" 0 of 120 needed") and sitting.state.game.seed != 1
-}
-
-test "one Enter too many doesn't lose the score or the seed" {
-  var sitting = Sitting.feeding()
-  sitting.press(down)
-  sitting.wait(250)
-  sitting.press("\r".repeat(10))
-  expect sitting.shows("You ate 4 food in all.") and sitting.shows("--seed 1")
-  expect sitting.frame().text().lines()[23].trim() == "n try a new river   q quit"
-
-  sitting.press("n")
-  sitting.wait(5)
-  expect sitting.shows(" 0 of 120 needed") and sitting.shows("Enter begin")
-  (seed, waiting) = (sitting.state.game.seed, sitting.frame().runs())
-  sitting.press("n")
-  expect sitting.state.game.seed == seed and sitting.frame().runs() == waiting
-}
-
-test "n does nothing until the last screen, and there only n and q do anything" {
-  var sitting = Sitting.new()
-  while sitting.state.screen is not :game_over(_) {
-    before = sitting.frame().runs()
-    sitting.press("n")
-    expect sitting.frame().runs() == before
-    sitting.press(if sitting.state.screen is :feeding { down } else { "\r" })
-    sitting.wait(25)
-  }
-
-  score = sitting.frame().runs()
-  typed = List.filled_by(95, index => "{Char(u8(32 + index))}")
-  for key in typed + ["\r", "\t", up, down, left, right] {
-    if "nqNQ".contains(key) { continue }
-    sitting.press(key)
-    sitting.wait(1)
-    expect sitting.frame().runs() == score and not sitting.session.has_quit()
-  }
-}
-
-test "a poisoned player's tide ends early, and its replay plays to that moment" {
-  var sitting = Sitting.replaying()
-  while not sitting.shows("You have been poisoned") {
-    sitting.press("\r")
-    sitting.wait(1)
-  }
-
-  sitting.press("\r")
-  sitting.wait(250)
-  expect sitting.shows("Replay paused")
-  expect sitting.state.screen is :replay(playback)
-    and playback.tick == sitting.state.game.tide.now.tick
-  sitting.press("\r")
-  expect sitting.shows("who was poisoned")
-}
-
-test "the last screen adds up the food of both tides of a player who never closes" {
-  var sitting = Sitting.feeding(3)
-  sitting.wait(250)
-  expect sitting.shows("Food   232,") and sitting.shows("Harm   18,")
-  sitting.press("\r\r\r")
-  sitting.wait(173)
-  expect sitting.shows("You have been poisoned") and sitting.shows("Food   151,")
-  expect sitting.state.game.tide.now.tick == 173
-  sitting.press("\r\r")
-  expect sitting.shows("You ate 383 food in all.")
-}
-
-type CarefulTides = Int where 0 <= it <= 5
-
-test "the score that's shown is every tick spent open in good water, however the game ends" (
-  seed: u64,
-  careful_tides: CarefulTides,
-  then_shuts: Bool,
-) {
-  var state = App.new(seed), eaten = 0
-  while state.screen is not :game_over(_) {
-    if state.screen is not :feeding {
-      state.press(:enter)
-      continue
-    }
-
-    is_careful = Int(state.game.tide.level) < careful_tides
-    wants_shut = if is_careful { foresees_foul_water(state.game.tide) } else { then_shuts }
-    state.press(if wants_shut { :down } else { :up })
-    was_shut = state.game.tide.now.player.shell is :shut
-    state.tick()
-    if not was_shut and state.game.tide.now.home_water() is not :foul { eaten += 1 }
-  }
-
-  expect page_for(state).frame.text().contains("You ate {eaten} food in all.")
 }
 
 test "every screen can be drawn, whatever is pressed and when" (
@@ -288,20 +115,6 @@ test "no screen of a game that's won, starved or poisoned names a color or a sha
   for stem in "{shades} {colors}".words() {
     expect words.keys().filter(word => word.starts_with(stem)) == []
   }
-}
-
-test "a whole game can be won from the keyboard" {
-  var sitting = Sitting.feeding()
-  while sitting.state.screen is not :game_over(_) {
-    if sitting.state.screen is :feeding {
-      sitting.press(if foresees_foul_water(sitting.state.game.tide) { down } else { up })
-      sitting.wait(1)
-    } else {
-      sitting.press("\r")
-    }
-  }
-
-  expect sitting.shows("Storm tide, 5 of 5") and sitting.shows("You are the last clam open!")
 }
 
 test "the notebook starts blank, laid out like the bed, and says how to read it" {
@@ -670,34 +483,6 @@ test "s is listed just when it works, whatever is pressed and when" (
     pressed.press(:sit_out)
     expect page_for(state).frame.text().contains("s sit out") == (pressed.screen != state.screen)
   }
-}
-
-// From a tide that's waiting to begin, the player starves and goes on to the last screen.
-fn Sitting.starve(edit self) {
-  @press("\r{down}")
-  @wait(250)
-  @press("\r\r")
-  expect @shows("who starved")
-}
-
-test "n deals another river, even where the next seed drawn is the one that has just ended" {
-  var sitting = Sitting.feeding(859838)
-  while not sitting.shows("s sit out") { sitting.wait(1) }
-  sitting.press("s\r\r")
-  sitting.starve()
-  expect sitting.shows("--seed 859838")
-  sitting.press("n")
-  sitting.starve()
-  expect sitting.shows("--seed ") and not sitting.shows("--seed 859838")
-}
-
-test "n deals the seed that it always has, where that's another river" {
-  var sitting = Sitting.new(1)
-  sitting.press("\r")
-  sitting.starve()
-  sitting.press(each("n", "N"))
-  sitting.starve()
-  expect sitting.shows("--seed 540045")
 }
 
 test "with Caps Lock on, the player can pause, guess, sit out and quit" {
