@@ -1,6 +1,10 @@
-// A fake terminal that takes its output late, for tests that run the real main.
+// A fake terminal that takes its output late, and ways to play the real game on it.
 import tasks
 import extra/tui
+import ../app { App }
+import ../main { run_on_screen }
+
+with main
 
 // Times count from the start of the test.
 pub data Freeze { from: Duration, until: Duration }
@@ -47,4 +51,32 @@ pub fn screen_at(time: Duration) -> Text {
   }
 
   pane.frame(0).text()
+}
+
+// Just after this many ticks, if the terminal has kept up. The tide begins at one second.
+pub fn after_tick(tick: Int) -> Duration { 1010ms + 200ms * tick }
+
+pub fn freeze(from: Duration, length: Duration) -> Freeze { Freeze { from, until: from + length } }
+
+pub fn resize(time: Duration, rows: Int) {
+  Terminal.after(time, 80, rows)
+  Signals.after(time, :winch)
+}
+
+// Space repeats 30 times a second.
+pub fn hold_space(from: Duration, until: Duration) {
+  for repeat in 0..(until - from).ms() * 30 / 1000 { Stdin.after(from + 1s * repeat / 30, " ") }
+}
+
+// Plays the first tide of seed 3 with the keys that have been scheduled, and quits at `end`.
+pub fn play_until(end: Duration, freezes: [Freeze] = [], rate: Int? = none) -> App {
+  run_as_written()
+  Stdin.after(1s, "\r\r")
+  Stdin.after(end + 10ms, "q")
+  var app = App.new(3)
+  with Stdout = SlowOutput { start: Clock.monotonic(), freezes, rate } {
+    expect run_on_screen(edit app) is :quit
+  }
+
+  app
 }
