@@ -1,3 +1,5 @@
+import ./test_helpers/playing { press_arrow }
+
 // Presses the earlier buttons, each with a tick after it if asked, and goes on to a running tide.
 fn feeding_after(seed: u64, earlier: [(Button, Bool)]) -> App {
   var state = App.new(seed)
@@ -40,7 +42,7 @@ test "sitting out is just closing and waiting, from any shell, whether or not it
   while sat.screen is :feeding and sat.game.tide.now.player.food < 120 { sat.tick() }
   for (wants_shut, ticks) in moves {
     if sat.game.tide.ticks_left() <= 5 { break }
-    sat.press(if wants_shut { :down } else { :up })
+    press_arrow(edit sat, wants_shut)
     for _ in 0..ticks % 6 { sat.tick() }
   }
 

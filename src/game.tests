@@ -1,17 +1,5 @@
 import ./level { Level }
-import ./test_helpers/playing { foresees_foul_water }
-
-// Plays a game to its end, and asks `wants_shut` before each tick.
-fn play(seed: u64, wants_shut: fn(Tide) -> Bool) -> Game {
-  var game = Game.new(seed)
-  while game.ending() is none {
-    if game.tide.outcome() is not none { game.begin_next_tide() }
-    game.make(if wants_shut(game.tide) { :close } else { :open })
-    game.step()
-  }
-
-  game
-}
+import ./test_helpers/playing { foresees_foul_water, move_for, play, play_tick, play_tide }
 
 // Shuts whenever a clam in the player's own lane is shut.
 fn follows_the_crowd(tide: Tide) -> Bool {
@@ -97,8 +85,7 @@ test "a tide's snaps are added just once, at the tick that ends it" (seed: u64, 
   while game.ending() is none {
     if game.tide.outcome() is not none { game.begin_next_tide() }
     expect game.tallies == expected
-    game.make(if is_careful and foresees_foul_water(game.tide) { :close } else { :open })
-    game.step()
+    play_tick(edit game, so_far => is_careful and foresees_foul_water(so_far))
     if game.tide.outcome() is not none { expected = snaps.added(expected, game.tide) }
   }
 
@@ -137,13 +124,9 @@ test "sitting out every tide starves nobody, and leaves all the water and neighb
 ) {
   var sat = Game.new(seed), played = Game.new(seed)
   for level in Level.all {
-    while played.tide.outcome() is none {
-      played.make(if foresees_foul_water(played.tide) { :close } else { :open })
-      played.step()
-    }
-
+    play_tide(edit played, foresees_foul_water)
     while sat.tide.outcome() is none {
-      sat.make(if foresees_foul_water(sat.tide) { :close } else { :open })
+      sat.make(move_for(foresees_foul_water(sat.tide)))
       if sat.tide.has_eaten_enough() { sat.sit_out() } else { sat.step() }
     }
 

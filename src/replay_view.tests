@@ -1,7 +1,6 @@
 import extra/tui { Frame }
-import ./game { Game }
 import ./level { Level }
-import ./test_helpers/playing { foresees_foul_water, new_tide, played }
+import ./test_helpers/playing { foresees_foul_water, new_tide, play, played }
 import ./test_helpers/reading { cells_of, text_at }
 import ./river { Lane, Spot }
 
@@ -127,13 +126,8 @@ test "each false alarm is listed from its own tick, with its copycats, below the
 }
 
 test "three false alarms that start in one tick are all listed" {
-  var state = Game.new(8830)
-  while state.tide.level != :spring or state.tide.outcome() is none {
-    if state.tide.outcome() is not none { state.begin_next_tide() }
-    state.make(if foresees_foul_water(state.tide) { :close } else { :open })
-    state.step()
-  }
-
+  state = play(8830, foresees_foul_water, last: :spring)
+  expect state.tide.level is :spring
   expect listed(state.tide, 149)
     == ["29.8s  3 false alarms (and who copied): Ed (B F I), Jo (G), Kit (none)", ""]
 }

@@ -3,7 +3,7 @@ import colors { ColorSupport }
 import extra/tui
 import ../app { App, Button }
 import ../game { Ending }
-import ../test_helpers/playing { foresees_foul_water }
+import ../test_helpers/playing { foresees_foul_water, play_on }
 import ../test_helpers/reading { as_shown }
 import ../view { page_for }
 
@@ -54,23 +54,19 @@ test "no screen of a game that's won, starved or poisoned names a color or a sha
       break
     }
 
-    if state.screen is not :feeding {
+    if state.screen is :feeding {
+      state.press(:pause)
+      words.extend(words_on(state))
+      state.press(:pause)
+    } else {
       words.extend(words_on(with_notebook(state)))
-      state.press(:enter)
-      continue
     }
 
-    state.press(:pause)
-    words.extend(words_on(state))
-    state.press(:pause)
-    wants_shut = match ending {
-      :survived => foresees_foul_water(state.game.tide)
+    play_on(edit state, so_far => match ending {
+      :survived => foresees_foul_water(so_far)
       :starved => true
       :poisoned => false
-    }
-
-    state.press(if wants_shut { :down } else { :up })
-    state.tick()
+    })
   }
 
   shades = "color colour shade tint highlight light dark bright dim pale bold faint"

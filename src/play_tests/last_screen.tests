@@ -1,7 +1,7 @@
 // How a game ends, and the score that it shows.
 import ../app { App }
 import ../test_helpers/keys { down, up }
-import ../test_helpers/playing { foresees_foul_water }
+import ../test_helpers/playing { foresees_foul_water, press_arrow }
 import ../test_helpers/sitting { Sitting }
 import ../view { page_for }
 
@@ -77,7 +77,7 @@ test "the score that's shown is every tick spent open in good water, however the
 
     is_careful = Int(state.game.tide.level) < careful_tides
     wants_shut = if is_careful { foresees_foul_water(state.game.tide) } else { then_shuts }
-    state.press(if wants_shut { :down } else { :up })
+    press_arrow(edit state, wants_shut)
     was_shut = state.game.tide.now.player.shell is :shut
     state.tick()
     if not was_shut and state.game.tide.now.home_water() is not :foul { eaten += 1 }

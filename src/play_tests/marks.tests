@@ -2,7 +2,7 @@
 import ../app { App }
 import ../bed
 import ../false_alarms
-import ../test_helpers/playing { foresees_foul_water }
+import ../test_helpers/playing { foresees_foul_water, play_on }
 import ../test_helpers/reading { marked_on }
 import ../test_helpers/sitting { Sitting }
 
@@ -23,8 +23,7 @@ test "a clam stays marked all through every later tide, even if it starts no mor
     state.press(:enter)
     while state.screen is :feeding {
       expect marked_on(state) == marked
-      state.press(if foresees_foul_water(state.game.tide) { :down } else { :up })
-      state.tick()
+      play_on(edit state, foresees_foul_water)
     }
 
     if state.game.tide.level is :morning {
@@ -37,18 +36,12 @@ test "a clam stays marked all through every later tide, even if it starts no mor
 test "each tide marks just the clams that the replays before it have blamed" (seed: u64) {
   var state = App.new(seed), blamed = Set<Text>()
   while state.screen is not :game_over(_) {
-    if state.screen is :feeding {
-      state.press(if foresees_foul_water(state.game.tide) { :down } else { :up })
-      state.tick()
-      continue
-    }
-
     if state.screen is :waiting { expect marked_on(state) == blamed.keys().sorted().join("") }
     if state.screen is :replay(playback) {
       for alarm in playback.alarms { blamed.add(bed.initial(alarm.starter)) }
     }
 
-    state.press(:enter)
+    play_on(edit state, foresees_foul_water)
   }
 
   expect state.game.tide.level is :storm

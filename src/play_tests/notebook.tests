@@ -1,7 +1,7 @@
 // Opening the notebook, picking a clam and reading its counts.
 import ../snaps
 import ../test_helpers/keys { down, left, right, tab, up }
-import ../test_helpers/playing { foresees_foul_water }
+import ../test_helpers/playing { foresees_foul_water, play_on }
 import ../test_helpers/sitting { Sitting, blank_entries }
 
 test "the notebook starts blank, laid out like the bed, and says how to read it" {
@@ -150,9 +150,7 @@ test "a tide's snaps are in the notebook from its results on, and its marks from
 test "the notebook adds up two whole tides" {
   var sitting = Sitting.new(3)
   while sitting.state.game.tide.level is not :evening {
-    sitting.state.press(:enter)
-    sitting.state.press(if foresees_foul_water(sitting.state.game.tide) { :down } else { :up })
-    sitting.state.tick()
+    play_on(edit sitting.state, foresees_foul_water)
   }
 
   sitting.press(tab)
