@@ -3,7 +3,7 @@ import sim
 import ./main
 import ./test_helpers/keys { down, up }
 import ./test_helpers/slow_terminal {
-  Drawings, SlowOutput, after_tick, freeze, hold_space, play_until, resize, screen_at,
+  Drawings, SlowOutput, after_tick, freeze, hold, play_until, resize, screen_at,
 }
 
 with main
@@ -49,7 +49,7 @@ test "the river waits through a long freeze, and then goes on by itself at the u
 test "a held Space keeps the shell shut through a freeze" {
   length = each(1s, 3s)
   end = after_tick(61) + length
-  hold_space(after_tick(30), end)
+  hold(" ", after_tick(30), end)
   app = play_until(end, [freeze(after_tick(30) + 2800ms, length)])
   expect app.game.tide.now.tick >= 60
   expect shows_at(end, ["Shut tight", " 34 of 120", "40 of 40"])
@@ -57,7 +57,7 @@ test "a held Space keeps the shell shut through a freeze" {
 
 test "a held Space keeps the shell shut all tide on a terminal that's always slow" {
   set_time_limit(120s)  // It handles some 3,000 repeats.
-  hold_space(1010ms, 110s)
+  hold(" ", 1010ms, 110s)
   _ = play_until(110s, rate: each(25_000, 20_000))
   expect shows_at(110s, ["Food   4,", "Harm   0,"])
 }
@@ -65,7 +65,7 @@ test "a held Space keeps the shell shut all tide on a terminal that's always slo
 test "a tide takes 50 seconds on a terminal that keeps up, whatever key is held" {
   set_time_limit(120s)  // It handles some 1,500 repeats.
   (key, rate) = each((" ", none), (down, some(100_000)))
-  for repeat in 0..1500 { Stdin.after(1010ms + 1s * repeat / 30, key) }
+  hold(key, 1010ms, 51_010ms)
   _ = play_until(52s, rate: rate)
   expect shows_at(50_950ms, ["1s left"]) and shows_at(51_100ms, ["Food   4,"])
 }

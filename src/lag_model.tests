@@ -1,12 +1,11 @@
 // Compares the game on a terminal that lags in any way with a model that never does.
 import sim
-import extra/term_ui as ui
 import extra/tui
 import ./app { App }
 import ./main
 import ./test_helpers/keys { down, up }
+import ./test_helpers/sitting { Sitting }
 import ./test_helpers/slow_terminal { Drawings, Freeze, freeze, play_until, resize }
-import ./view
 
 with main
 with Drawings = slow_terminal.Record.new()
@@ -31,17 +30,13 @@ fn Model.act(edit self, action: Action) {
   _ = @screen(key_for(action))
 }
 
+// Each call has a fresh sitting, whose clock never beats.
 fn Model.screen(edit self, keys: Str = "") -> Text {
-  var session = ui.Session.new((80, @rows))
-  _ = @render(edit session)
-  session.send_keys(keys)
-  @render(edit session).text()
-}
-
-fn Model.render(edit self, edit session: ui.Session) -> tui.Frame {
-  session.render((edit provider) => with ui.View = edit provider {
-    view.show(edit @app, (80, @rows), is_caught_up: true)
-  })
+  var sitting = Sitting.of(@app, (80, @rows))
+  sitting.session.send_keys(keys)
+  shown = sitting.frame().text()
+  @app = sitting.state
+  shown
 }
 
 // The model ticks whenever the game has drawn what the model's next tick would. So the two end

@@ -26,8 +26,7 @@ test "with Caps Lock on, the player can pause, guess, sit out and quit" {
 
 // Returns the page after a key on a terminal of this size, and whether the key quit.
 fn after_key(state: App, size: (Int, Int), key: Str) -> (Text, Bool) {
-  var sitting = Sitting { state, session: ui.Session.new(size), size }
-  _ = sitting.frame()
+  var sitting = Sitting.of(state, size)
   sitting.press(key)
   (page_for(sitting.state).frame.text(), sitting.session.has_quit())
 }

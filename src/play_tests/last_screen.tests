@@ -39,7 +39,7 @@ test "one Enter too many doesn't lose the score or the seed" {
   sitting.wait(250)
   sitting.press("\r".repeat(10))
   expect sitting.shows("You ate 4 food in all.") and sitting.shows("--seed 1")
-  expect sitting.frame().text().lines()[23].trim() == "n try a new river   q quit"
+  expect sitting.key_line() == "n try a new river   q quit"
 
   sitting.press("n")
   sitting.wait(5)

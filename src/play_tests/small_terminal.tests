@@ -80,13 +80,13 @@ test "a held Space keeps the shell shut when a terminal that was too small grows
 test "a held Space resumes the tide once there's room again, and keeps the shell shut" {
   var sitting = Sitting.feeding(3)
   sitting.wait(30)
-  while sitting.state.game.tide.now.tick < 45 { sitting.hold_space(1) }
+  while sitting.state.game.tide.now.tick < 45 { sitting.hold(" ") }
   sitting.resize((80, 23))
-  sitting.hold_space(30)
+  sitting.hold(" ", repeats: 30)
   sitting.resize((80, 24))
   expect sitting.shows("Paused.")
-  sitting.hold_space(1)
+  sitting.hold(" ")
   expect sitting.shows("Shut tight")
-  while sitting.state.game.tide.now.tick < 60 { sitting.hold_space(1) }
+  while sitting.state.game.tide.now.tick < 60 { sitting.hold(" ") }
   expect sitting.shows("Shut tight") and sitting.shows(" 34 of 120") and sitting.shows("40 of 40")
 }

@@ -10,10 +10,7 @@ test "holding Space protects the player, as holding the down arrow does" {
   sitting.press(key)
   sitting.wait(2)
   sitting.session.advance(100ms)
-  while sitting.state.screen is :feeding {
-    sitting.press(key)
-    sitting.session.advance(1s / 30)
-  }
+  while sitting.state.screen is :feeding { sitting.hold(key) }
 
   expect sitting.shows("Food   9,") and sitting.shows("Harm   0,")
   expect sitting.shows("Missed 223 food") and sitting.shows("You have starved")

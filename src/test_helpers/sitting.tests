@@ -5,11 +5,15 @@ import ../app { App }
 import ../bed
 import ../clam
 import ../view
+import ./keys { repeats_a_second }
 
-pub data Sitting { state: App, session: ui.Session, size: (Int, Int) = (80, 24) }
+pub data Sitting { state: App, session: ui.Session, size: (Int, Int) }
 
-pub fn Sitting.new(seed: u64 = 1) -> Sitting {
-  var sitting = Sitting { state: App.new(seed), session: ui.Session.new((80, 24)) }
+pub fn Sitting.new(seed: u64 = 1) -> Sitting { Sitting.of(App.new(seed), (80, 24)) }
+
+// Takes up a game where it is, on a fresh terminal of this size.
+pub fn Sitting.of(take state: App, size: (Int, Int)) -> Sitting {
+  var sitting = Sitting { state, session: ui.Session.new(size), size }
   _ = sitting.frame()
   sitting
 }
@@ -47,12 +51,11 @@ pub fn Sitting.press_after(edit self, tick: Int, keys: Str) {
   @press(keys)
 }
 
-// Space repeats 30 times a second.
-pub fn Sitting.hold_space(edit self, repeats: Int) {
+// A tick that falls due between two repeats reaches the game together with the second.
+pub fn Sitting.hold(edit self, key: Str, repeats: Int = 1) {
   for _ in 0..repeats {
-    @press(" ")
-    @session.advance(1s / 30)
-    _ = @frame()
+    @press(key)
+    @session.advance(1s / repeats_a_second)
   }
 }
 

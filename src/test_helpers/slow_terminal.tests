@@ -3,6 +3,7 @@ import tasks
 import extra/tui
 import ../app { App }
 import ../main { run_on_screen }
+import ./keys { repeats_a_second }
 
 with main
 
@@ -63,9 +64,9 @@ pub fn resize(time: Duration, rows: Int) {
   Signals.after(time, :winch)
 }
 
-// Space repeats 30 times a second.
-pub fn hold_space(from: Duration, until: Duration) {
-  for repeat in 0..(until - from).ms() * 30 / 1000 { Stdin.after(from + 1s * repeat / 30, " ") }
+pub fn hold(key: Str, from: Duration, until: Duration) {
+  repeats = (until - from).ms() * repeats_a_second / 1000
+  for repeat in 0..repeats { Stdin.after(from + 1s * repeat / repeats_a_second, key) }
 }
 
 // Plays the first tide of seed 3 with the keys that have been scheduled, and quits at `end`.
