@@ -1,9 +1,10 @@
 // The game on a terminal that freezes or is slow. lag_model.tests tries generated lags.
 import sim
+import system { FakeEnv }
 import ./main
 import ./test_helpers/keys { down, up }
 import ./test_helpers/slow_terminal {
-  Drawings, SlowOutput, after_tick, freeze, hold, play_until, resize, screen_at,
+  Drawings, Freeze, SlowOutput, after_tick, freeze, hold, play_until, resize, screen_at,
 }
 
 with main
@@ -46,6 +47,31 @@ test "the river waits through a long freeze, and then goes on by itself at the u
   expect shows_at(62s, ["Food   232,", "Harm   18,"])
 }
 
+// How far the replay has got, in milliseconds. It has to be playing.
+fn replayed_at(time: Duration) -> Int {
+  (_, rest) = screen_at(time).cut_text("Replay at ")
+  seconds = (rest else panic("no replay is playing")).cut('s').0
+  100 * (seconds.replace(".", "").to_int() else panic("the replay's time isn't shown"))
+}
+
+test "a replay waits for a terminal that's frozen or too small, and then goes on by itself" {
+  Stdin.after(after_tick(127), "s\r")
+  stop = after_tick(127) + 2010ms
+  var freezes = List<Freeze>()
+  if each(true, false) {
+    freezes.push(freeze(stop, 5s))
+  } else {
+    resize(stop, 23)
+    resize(stop + 5s, 24)
+  }
+
+  _ = play_until(stop + 7s, freezes)
+  expect replayed_at(stop - 1ms) == 4000
+  soon_after = replayed_at(stop + 5500ms)
+  expect 4000 < soon_after <= 6000
+  expect 1800 <= replayed_at(stop + 6500ms) - soon_after <= 2200
+}
+
 test "a held Space keeps the shell shut through a freeze" {
   length = each(1s, 3s)
   end = after_tick(61) + length
@@ -86,6 +112,19 @@ test "a key or a tick that comes together with a resize goes by the new size" {
   Stdin.after(2s, "\r")
   app = play_until(2100ms)
   expect app.game.tide.now.tick == 2 and app.screen is :feeding
+}
+
+test "a q in a freeze quits once the terminal takes output again" {
+  run_as_written()
+  Stdin.after(1s, "\r\r")
+  Stdin.after(after_tick(20) + 1s, "q")
+  start = Clock.monotonic()
+  with Env = FakeEnv { vars: Map(), arguments: ["--seed", "3"] },
+      Stdout = SlowOutput { start, freezes: [freeze(after_tick(20), 3s)], rate: none } {
+    expect main.main() == 0
+  }
+
+  expect after_tick(20) + 3s <= Clock.monotonic() - start < after_tick(20) + 3200ms
 }
 
 test "a signal ends the game while the terminal is frozen" {

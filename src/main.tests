@@ -40,6 +40,17 @@ test "--seed chooses the river" {
   }
 }
 
+test "a seed that isn't a 64-bit number is refused, with nothing on standard output" {
+  (seed, complaint) = each(
+    ("abc", "--seed has to be an integer"),
+    ("-1", "--seed is out of range"),
+    ("18446744073709551616", "--seed is out of range"),
+  )
+
+  with Env = FakeEnv { vars: Map(), arguments: ["--seed", seed] } { expect main() == 2 }
+  expect Log.lines.any(line => line.contains(complaint)) and Stdout.out.is_empty()
+}
+
 test "the first hint is the same with or without color" {
   has_color = each(true, false)
   vars: Map<Text, Text> =

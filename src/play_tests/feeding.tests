@@ -30,3 +30,12 @@ test "the food meter isn't full while the player would still starve" {
   expect sitting.shows("Shut tight") and sitting.shows("118 of 120 needed")
   expect sitting.shows("Food    {"■".repeat(39)}·")
 }
+
+test "the player is told just while they're the last clam open in their lane" {
+  last_open = "You're the last clam open in your lane. Do they know something?"
+  (tick, status) =
+    each((30, "Open and feeding."), (31, last_open), (32, last_open), (33, "Open and feeding."))
+  var sitting = Sitting.feeding(1)
+  sitting.wait(tick)
+  expect sitting.shows(status)
+}

@@ -46,3 +46,10 @@ test "each tide marks just the clams that the replays before it have blamed" (se
 
   expect state.game.tide.level is :storm
 }
+
+test "the tide after a false alarm says what the marks mean" {
+  var sitting = Sitting.feeding(3)
+  sitting.press_after(127, "s\r\r")
+  expect sitting.shows("You've washed into a new lane. Clams marked ! have cried wolf before.")
+  expect sitting.shows("Enter begin")
+}

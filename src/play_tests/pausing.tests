@@ -23,3 +23,20 @@ test "a shell doesn't go on closing while the game is paused" {
   sitting.wait(1)
   expect sitting.shows("Shut tight") and sitting.shows(" 4 of 120")
 }
+
+test "a tide that's paused before its first tick shows its opening hint" {
+  var sitting = Sitting.new(3)
+  sitting.press("  ")
+  expect sitting.shows("Open and feeding.")
+  if each(true, false) {
+    sitting.press("p")
+  } else {
+    sitting.resize((80, 23))
+    expect sitting.shows("needs 80 columns and 24 rows")
+    sitting.resize((80, 24))
+  }
+
+  sitting.wait(10)
+  expect sitting.shows("The water in your own lane is coming to you. Watch who shuts in it.")
+  expect sitting.shows(" 0 of 120") and sitting.shows("Enter begin")
+}

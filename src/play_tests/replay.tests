@@ -1,7 +1,7 @@
 // Watching a replay, and moving through it.
 import ../bed
 import ../false_alarms
-import ../test_helpers/keys { down, left, right }
+import ../test_helpers/keys { down, left, right, up }
 import ../test_helpers/sitting { Sitting }
 
 test "the replay runs at double speed, and can be paused and wound" {
@@ -39,4 +39,21 @@ test "a poisoned player's tide ends early, and its replay plays to that moment" 
     and playback.tick == sitting.state.game.tide.now.tick
   sitting.press("\r")
   expect sitting.shows("who was poisoned")
+}
+
+test "the arrows step between false alarms and stop at the ends, where p starts again" {
+  var sitting = Sitting.feeding(3)
+  sitting.press_after(127, "s\r{down.repeat(6)}")
+  expect sitting.shows("Replay paused at 38.4s")
+  sitting.press(up)
+  expect sitting.shows("Replay paused at 20.2s")
+  lines = sitting.frame().text().lines()
+  expect lines[21].contains("19.4s  Dot started") and lines[22].contains("20.2s  Ada started")
+  sitting.press(up.repeat(10))
+  expect sitting.shows("Replay paused at 10.4s") and sitting.shows("10.4s  Opal started")
+  expect sitting.frame().text().count("started a false alarm") == 1
+  sitting.press(right.repeat(40))
+  expect sitting.shows("Replay paused at 50.0s")
+  sitting.press("p")
+  expect sitting.shows("Replay at 0.0s")
 }

@@ -28,3 +28,12 @@ test "no key hurries a closing shell or holds back the clock" {
   expect sitting.shows("Shut tight") and sitting.shows(" 4 of 120")
   expect sitting.state.game.tide.now.tick == 4
 }
+
+test "Space is listed as closing the shell until it's shut, and then as opening it" {
+  var sitting = Sitting.feeding(1)
+  sitting.press_after(28, down)
+  sitting.wait(3)
+  expect sitting.shows("Closing...") and sitting.shows("Space close")
+  sitting.wait(1)
+  expect sitting.shows("Shut tight: safe, and hungry.") and sitting.shows("Space open")
+}
