@@ -9,9 +9,18 @@ import ./replay { Replay }
 import ./snaps
 import ./tide { Tide }
 
-part holding
+part holding, press_rules
 
-pub type Screen = title | waiting | feeding | results(Replay) | replay(Replay) | game_over(Ending)
+pub type Screen =
+  | title
+
+  // The tide is standing still, because it either hasn't begun or is paused. The same keys start it
+  // in both cases, and its screen says "Paused." only once a tick has run.
+  | waiting
+  | feeding
+  | results(Replay)
+  | replay(Replay)
+  | game_over(Ending)
 
 pub type App {
   pub readonly game: Game,
@@ -70,182 +79,36 @@ const release_ticks = 2
 
 pub fn App.new(seed: u64) -> App { App { game: Game.new(seed), screen: :title } }
 
-// The keys that README.md lists for the shell.
-spec fn move_for(button: Button, state: App) -> Move? {
-  now = state.game.tide.now
-  is_too_soon = state.last_space is some(last) and now.tick < last + 2
-  match (button, now.player.shell) {
-    (:up, _) => :open
-    (:space, :shut) if not is_too_soon => :open
-    (:down, _) | (:space, _) => :close
-    else => none
-  }
-}
-
-// s works in a tide that's running or paused, once its food has been eaten, but not in the
-// notebook.
-spec fn sits_out(button: Button, state: App) -> Bool {
-  button is :sit_out
-    and state.screen is :waiting | :feeding
-    and not state.notebook.is_open()
-    and state.game.tide.now.player.food >= state.game.tide.level.food_needed
-}
-
-// It's the same screen at the same tick, and stopped if it was running.
-spec fn is_paused(before: Screen, after: Screen) -> Bool {
-  match before {
-    :feeding => after is :waiting
-    :replay(playing) =>
-      after is :replay(paused) and paused.tick == playing.tick and not paused.is_playing
-    else => after == before
-  }
-}
-
-spec fn last_index(lane: Int) -> Int {
-  if lane is 1 | 3 | 5 { 3 } else { 2 }
-}
-
-// Nothing wraps around.
-spec fn has_moved(from: Place, button: Button, to: Place) -> Bool {
-  match button {
-    :left => to.lane == from.lane and to.index == max(from.index - 1, 0)
-    :right => to.lane == from.lane and to.index == min(from.index + 1, last_index(to.lane))
-    :up => to.lane == max(from.lane - 1, 0) and to.index == min(from.index, last_index(to.lane))
-    :down => to.lane == min(from.lane + 1, 6) and to.index == min(from.index, last_index(to.lane))
-    else => to == from
-  }
-}
-
+// press_rules.stet spells out each of these claims, under the same headings.
 pub fn App.press(edit self, button: Button) {
-  // A key moves the shell, sits out a tide, begins one once the last has ended, or leaves the game
-  // alone.
-  claim if (old @screen) is :feeding and move_for(button, old self) is some(move) {
-    tide.has_made(old @game.tide, move, @game.tide)
-  } else if sits_out(button, old self) {
-    tide.has_sat_out(old @game.tide, @game.tide)
-  } else if (old @screen) is :replay(_) | :game_over(_) and @screen is :waiting {
-    @game.tide.is_unplayed()
-  } else {
-    identical(@game, old @game)
-  }
+  // The game as a whole
+  claim changes_the_game_only_as_asked(old self, button, self)
+  claim keeps_the_river(old self, self)
+  claim gives_no_water_away(old self, button, self)
 
-  // s goes straight to the results, or does nothing at all.
-  claim if sits_out(button, old self) {
-    @screen is :results(playback) and playback.tick == 0 and playback.is_playing
-  } else if button is :sit_out {
-    identical(self, old self)
-  }
+  // The shell and Space
+  claim space_closes_an_open_shell(old self, button, self)
+  claim remembers_the_last_space(old self, button, self)
 
-  // No button starves the player, and sitting out can't harm one who's already shut.
-  claim if @game.tide.outcome() == :starved { (old @game.tide).outcome() == :starved }
-  claim if sits_out(button, old self) and (old @game.tide.now.player.shell) is :shut {
-    @game.tide.outcome() == :fed and @game.tide.health() == (old @game.tide).health()
-  }
+  // Sitting out
+  claim sitting_out_shows_the_results(old self, button, self)
+  claim never_starves(old self, self)
+  claim sitting_out_shut_is_safe(old self, button, self)
 
-  // Sitting out, like any button in a tide, leaves the river as it's planned, now and later.
-  claim if (old @screen) is :waiting | :feeding { game.is_same_river(old @game, @game) }
+  // A new river
+  claim only_n_leaves_the_last_screen(old self, button, self)
+  claim never_deals_the_same_river(old self, self)
 
-  // Only asking for a new river leaves a game's last screen. That button does nothing anywhere
-  // else, so it can't have been meant for an earlier screen.
-  claim if (old @screen) is :game_over(_) and button is :new_river {
-    @screen is :waiting and @game.tide.level is :neap
-  } else if (old @screen) is :game_over(_) or button is :new_river {
-    identical(self, old self)
-  }
+  // The score, the marks and the counts
+  claim keeps_the_score_and_marks(old self, button, self)
+  claim keeps_the_counts(old self, button, self)
 
-  // The last screen has given its river away, so no button leads from there to the same one.
-  claim if (old @screen) is :game_over(_) and @screen is not :game_over(_) {
-    @game.seed != old @game.seed
-  }
-
-  // No button removes a mark, until a new river starts them and the score from nothing. The score
-  // gains just what a closing shell eats as the player sits out.
-  claim if (old @screen) is :game_over(_) and button is :new_river {
-    @game.total_food() == 0 and @game.known_jumpy.is_empty()
-  } else {
-    eaten = @game.tide.now.player.food - old @game.tide.now.player.food
-    @game.total_food()
-        == (old @game).total_food() + (if sits_out(button, old self) { eaten } else { 0 })
-      and every id in old @game.known_jumpy { @game.known_jumpy.has(id) }
-  }
-
-  // However soon it follows another, Space starts to close an open shell.
-  claim if (old @screen) is :feeding
-      and button is :space
-      and (old @game.tide.now.player.shell) is :open {
-    @game.tide.now.player.shell == :closing(4)
-  }
-
-  // Every Space during a tide counts as the last one, and so does one that begins or resumes it,
-  // but none from before that.
-  claim if @screen is :feeding {
-    if button is :space {
-      @last_space == @game.tide.now.tick
-    } else if (old @screen) is not :feeding {
-      @last_space is none
-    } else {
-      @last_space == old @last_space
-    }
-  }
-
-  // A new mark or a pause during a tide could give the water away.
-  claim if sits_out(button, old self) {
-    @game.known_jumpy == old @game.known_jumpy
-  } else if (old @screen) is :feeding {
-    @game.known_jumpy == old @game.known_jumpy
-      and @screen == if button is :pause | :notebook { Screen.waiting } else { Screen.feeding }
-  }
-
-  // Sitting out counts the whole tide's snaps. No other button changes a count, until a new river
-  // starts them all from nothing.
-  claim if (old @screen) is :game_over(_) and button is :new_river {
-    every tally in @game.tallies { tally.foul + tally.gritty + tally.clean == 0 }
-  } else if sits_out(button, old self) {
-    snaps.has_added(old @game.tallies, @game.tide, @game.tallies)
-  } else {
-    @game.tallies == old @game.tallies
-  }
-
-  // Using the notebook changes nothing in the game.
-  claim if (old @notebook).is_open() or button is :notebook | :guess(_) | :rub_out {
-    identical(@game, old @game)
-  }
-
-  // Only Tab opens or closes it, and it pauses what was running.
-  claim if (old @notebook).is_open() {
-    @notebook.is_open() == (button is not :notebook) and @screen == old @screen
-  } else if button is :notebook and (old @screen) is not :title | :game_over(_) {
-    @notebook.is_open() and is_paused(old @screen, @screen)
-  } else {
-    not @notebook.is_open()
-  }
-
-  // Elsewhere, the notebook's buttons do nothing.
-  claim if not (old @notebook).is_open()
-      and not @notebook.is_open()
-      and button is :notebook | :guess(_) | :rub_out {
-    identical(self, old self)
-  }
-
-  // Only the picked clam's guess changes, and only as it's asked to, until a new river clears all.
-  claim every id: ClamId {
-    is_picked = (old @notebook.picked) is some(place) and place.id() == id
-    match button {
-      :guess(kind) if is_picked => @notebook.guesses[id] == kind
-      :rub_out if is_picked => @notebook.guesses[id] is none
-      :new_river if (old @screen) is :game_over(_) => @notebook.guesses[id] is none
-      else => @notebook.guesses[id] == (old @notebook.guesses)[id]
-    }
-  }
-
-  // It opens on the last clam of the player's lane, and each arrow moves the pick one step.
-  claim if @notebook.picked is some(to) {
-    if (old @notebook.picked) is some(from) {
-      has_moved(from, button, to)
-    } else {
-      to.lane == @game.tide.now.home.lane and to.index == last_index(to.lane)
-    }
-  }
+  // The notebook
+  claim notebook_leaves_the_game_alone(old self, button, self)
+  claim only_tab_opens_the_notebook(old self, button, self)
+  claim notebook_keys_do_nothing_elsewhere(old self, button, self)
+  claim changes_only_the_picked_guess(old self, button, self)
+  claim pick_follows_the_arrows(old self, button, self)
 
   if @notebook.is_open() { return @press_in_notebook(button) }
   if button is :notebook { return @open_notebook() }
