@@ -25,7 +25,11 @@ const time_to_stop = 5s
 pub fn run_on_screen(edit app: App) -> ui.Ending {
   (ending, received) = terminal.full_screen(time_to_stop, screen => with ScreenIo = screen.io() {
     options = ui.Options { uses_mouse: false }
-    with Backlog = lag.Saved.new(), ScreenIo = lag.Listener {} {
+
+    // The library reaches the terminal through the Listener, which fills the Backlog while a draw
+    // waits. The view takes its size from the Listener too, and holds the river back until the
+    // Backlog has been handed over.
+    with Backlog = lag.BacklogState.new(), ScreenIo = lag.Listener {} {
       ui.run(edit app, options, (edit draft, edit provider) => with ui.View = edit provider {
         view.show(edit draft, ScreenIo.size(), Backlog.is_caught_up())
       })
