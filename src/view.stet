@@ -30,24 +30,30 @@ const buttons: List<(tui.Key, Button)> = [
 // This runs again after every key or timer, so the state may change only inside a handler, or in a
 // way that's harmless to repeat.
 pub fn show(edit state: App, size: (Int, Int), is_caught_up: Bool) {
-  if is_pressed(:char('q')) { ui.quit() }
+  has_room = fits_the_page(size)
+  read_keys(edit state, has_room)
+  if has_room {
+    run_the_clock(edit state, is_caught_up)
+    draw_page(state)
+  } else {
+    pause_the_tide(edit state)
+    ask_for_room()
+  }
+}
 
-  // `ui.with_size` would still give the old size to a key or a tick that came with a resize.
+// The size comes from `show`'s caller, since `ui.with_size` would still give the old one to a key
+// or a tick that came with a resize.
+fn fits_the_page(size: (Int, Int)) -> Bool {
   (columns, rows) = size
-  has_room = columns >= page.width and rows >= page.height
+  columns >= page.width and rows >= page.height
+}
+
+fn read_keys(edit state: App, has_room: Bool) {
+  if is_pressed(:char('q')) { ui.quit() }
 
   // A key is offered only if the last frame asked for it, so this asks even if there's no room.
   for (key, button) in buttons {
     if is_pressed(key) and has_room { state.press(button) }
-  }
-
-  if has_room {
-    play(edit state, is_caught_up)
-  } else {
-    if state.screen is :feeding { state.press(:pause) }
-    ui.text(
-      "The river needs {page.width} columns and {page.height} rows, and waits until it has them. Press q to quit."
-    )
   }
 }
 
@@ -57,12 +63,24 @@ fn is_pressed(key: tui.Key) -> Bool {
     or (key is :char(letter) and letter is 'a'..='z' and ui.is_pressed(:char(letter.upper_ascii())))
 }
 
-fn play(edit state: App, is_caught_up: Bool) {
-  // The clock keeps its beat, but the river misses any that comes while the terminal is behind.
+// The clock keeps its beat, but the river misses any that comes while the terminal is behind.
+fn run_the_clock(edit state: App, is_caught_up: Bool) {
   if state.tick_period() is some(period) and ui.every("tick", period) and is_caught_up {
     state.tick()
   }
+}
 
+fn pause_the_tide(edit state: App) {
+  if state.screen is :feeding { state.press(:pause) }
+}
+
+fn ask_for_room() {
+  ui.text(
+    "The river needs {page.width} columns and {page.height} rows, and waits until it has them. Press q to quit."
+  )
+}
+
+fn draw_page(state: App) {
   ui.canvas((edit frame) => page_for(state).center_on(edit frame))
 }
 
