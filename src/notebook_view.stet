@@ -8,6 +8,7 @@ import ./palette
 import ./river { Lane }
 import ./river_view
 import ./senses { Senses }
+import ./signs
 import ./snaps { Tally }
 
 const margin = 2
@@ -24,8 +25,7 @@ const habits: List<(Text, Temperament, Text)> = [
 pub fn show(felt: Senses, guesses: Guesses, picked: Place) -> Page {
   var sheet = Page.new()
   sheet.put_header(felt.level.heading(), "Notebook, with upstream on the left")
-  sheet.put(1, 1, "▄".repeat(river_view.width), palette.ink(palette.bank))
-  sheet.put(1, panel_row - 1, "▀".repeat(river_view.width), palette.ink(palette.bank))
+  sheet.put_banks()
   for lane in 0..river.lanes { put_lane(edit sheet, felt, guesses, lane, picked) }
   put_legend(edit sheet)
   sheet.put_keys([
@@ -57,8 +57,8 @@ fn put_lane(edit sheet: Page, felt: Senses, guesses: Guesses, lane: Lane, picked
     place = Place { lane, index }
     id = place.id()
     column = margin + stagger + index * entry_width
-    mark = if felt.known_jumpy.has(id) { "!" } else { "" }
-    title = "{bed.name(id)}{mark}{river_view.sign_of(guesses[id])}"
+    badge = signs.badge_of(id, felt.known_jumpy, guesses)
+    title = "{bed.name(id)}{badge.mark}{badge.guess}"
     if place == picked {
       sheet.put(column, row, "[{title}]", Style { ..palette.bold(palette.snap), reverse: true })
     } else {
@@ -69,7 +69,10 @@ fn put_lane(edit sheet: Page, felt: Senses, guesses: Guesses, lane: Lane, picked
   }
 }
 
-fn counts(tally: Tally) -> Text { "▒{tally.foul} :{tally.gritty} ~{tally.clean}" }
+fn counts(tally: Tally) -> Text {
+  (foul, gritty, clean) = (signs.of_water(:foul), signs.of_water(:gritty), signs.of_water(:clean))
+  "{foul.text}{tally.foul} {gritty.text}{tally.gritty} {clean.text}{tally.clean}"
+}
 
 fn put_legend(edit sheet: Page) {
   sheet.put(
@@ -77,19 +80,19 @@ fn put_legend(edit sheet: Page) {
     panel_row,
     "How often each snapped shut in finished tides, by the water in its own cell:",
   )
-  sheet.put(margin, panel_row + 1, "▒ foul", palette.ink(palette.foul))
-  sheet.put(margin + 9, panel_row + 1, ": gritty", palette.ink(palette.grit))
-  sheet.put(margin + 20, panel_row + 1, "~ clean")
+  sheet.put_water_legend(margin, panel_row + 1, :foul, "foul")
+  sheet.put_water_legend(margin + 9, panel_row + 1, :gritty, "gritty")
+  sheet.put(margin + 20, panel_row + 1, "{signs.of_water(:clean).text} clean")
   sheet.put(
     margin + 30,
     panel_row + 1,
-    "! cried wolf in an earlier tide",
+    "{signs.cried_wolf} cried wolf in an earlier tide",
     palette.ink(palette.false_alarm),
   )
   for index, (key, kind, habit) in habits {
     row = panel_row + 2 + index
     sheet.put(margin, row, habit)
     sheet.put(margin + 47, row, key, palette.bold(palette.snap))
-    sheet.put(margin + 49, row, "guesses {river_view.sign_of(kind)} for {kind.name}", palette.faint)
+    sheet.put(margin + 49, row, "guesses {signs.of_guess(kind)} for {kind.name}", palette.faint)
   }
 }

@@ -1,7 +1,9 @@
 // The fixed-size page that every screen is drawn on, and the parts that screens share.
 import extra/tui { Color, Frame, Run, Style }
 import ./palette
+import ./river { Water }
 import ./river_view
+import ./signs
 
 pub const width = 80
 pub const height = 24
@@ -41,6 +43,15 @@ pub fn Page.put_header(edit self, left: Str, right: Str) {
 }
 
 pub fn Page.put_river(edit self, picture: Frame) { @frame.put_frame(1, 1, picture) }
+
+// Draws the banks alone, just where `put_river` has them.
+pub fn Page.put_banks(edit self) { river_view.draw_banks(edit @frame, 1, 1) }
+
+// Draws a water's sign and what it stands for, in that water's color.
+pub fn Page.put_water_legend(edit self, column: Int, row: Int, water: Water, meaning: Str) {
+  sign = signs.of_water(water)
+  @put(column, row, "{sign.text} {meaning}", palette.ink(sign.color))
+}
 
 const meter_width = 40
 

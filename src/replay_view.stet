@@ -7,7 +7,9 @@ import ./false_alarms { FalseAlarm }
 import ./page { Page, panel_row }
 import ./palette
 import ./replay { Replay }
+import ./river { Water }
 import ./river_view
+import ./signs
 import ./tide { Tide }
 
 const timeline_column = 14
@@ -20,8 +22,8 @@ pub fn show(tide: Tide, replay: Replay) -> Page {
   sheet.put_header(tide.level.heading(), "{state} at {clock(replay.tick)}")
   sheet.put_river(river_view.revealed(tide.scene_at(replay.tick), tide.was_harmed_at(replay.tick)))
 
-  sheet.put(timeline_column, panel_row, "▒ foul water", palette.ink(palette.foul))
-  sheet.put(timeline_column + 15, panel_row, ": harmless grit", palette.ink(palette.grit))
+  sheet.put_water_legend(timeline_column, panel_row, :foul, "foul water")
+  sheet.put_water_legend(timeline_column + 15, panel_row, :gritty, "harmless grit")
   sheet.put(timeline_column + 33, panel_row, "■ fed", palette.ink(palette.food))
   sheet.put(timeline_column + 41, panel_row, "X harmed", palette.ink(palette.harm))
   sheet.put(timeline_column + 52, panel_row, "_ shut", palette.faint)
@@ -89,12 +91,16 @@ fn put_timeline(edit sheet: Page, tide: Tide, replay: Replay) {
 // Each mark shows the worst that happened in its ticks.
 fn water_mark(tide: Tide, ticks: [Int]) -> (Str, Style) {
   waters = ticks.map(tick => tide.scene_at(tick).home_water())
-  if waters.has(:foul) { return ("▒", palette.ink(palette.foul)) }
-  if waters.has(:gritty) {
-    (":", palette.ink(palette.grit))
+  worst: Water = if waters.has(:foul) {
+    :foul
+  } else if waters.has(:gritty) {
+    :gritty
   } else {
-    ("~", palette.ink(palette.silt))
+    :clean
   }
+
+  sign = signs.of_water(worst)
+  (sign.text, palette.ink(sign.color))
 }
 
 fn player_mark(tide: Tide, ticks: [Int]) -> (Str, Style) {

@@ -6,7 +6,7 @@ import ./game { Ending, Game }
 import ./notebook { Guesses }
 import ./page { Page }
 import ./palette
-import ./river_view
+import ./signs
 import ./tide { Outcome, Tide }
 
 table outcome_line(outcome: Outcome) -> Str {
@@ -70,7 +70,7 @@ pub fn game_results(finished: Game, guesses: Guesses, ending: Ending) -> Page {
   for index, kind in Temperament.all {
     members = finished.tide.now.clams.filter(one => one.temperament == kind)
     sheet.put(margin, 12 + index, group_title(kind), palette.faint)
-    names = members.map(one => "{bed.name(one.id)}{river_view.sign_of(guesses[one.id])}")
+    names = members.map(one => "{bed.name(one.id)}{signs.of_guess(guesses[one.id])}")
     sheet.put(margin + 10, 12 + index, names.join(" "))
   }
 

@@ -47,7 +47,7 @@ test "the last screen has room for a guess after every name, and marks each righ
   text = game_results(finished, guesses, :starved).frame.text()
   var right = 0, wrong = 0, not_made = 0
   for one in finished.tide.now.clams {
-    expect text.words().has("{bed.name(one.id)}{river_view.sign_of(guesses[one.id])}")
+    expect text.words().has("{bed.name(one.id)}{signs.of_guess(guesses[one.id])}")
     match guesses[one.id] {
       none => not_made += 1
       some(kind) => if kind == one.temperament { right += 1 } else { wrong += 1 }

@@ -2,13 +2,14 @@
 import random
 import extra/tui { Color, Frame, Style }
 import ./bed
-import ./clam { ClamId, Temperament }
+import ./clam { ClamId }
 import ./notebook { Guesses }
 import ./palette
 import ./player { Shell }
 import ./river { River, Spot }
 import ./scene { Scene }
 import ./sighting { Look, Sighting }
+import ./signs
 
 pub const width = 2 * river.length
 
@@ -37,13 +38,6 @@ table color_of(look: Look) -> Color {
   :shut     => palette.shut_shell
 }
 
-pub table sign_of(guess: Temperament?) -> Str {
-  some(:reliable) => "+"
-  some(:jumpy)    => "?"
-  some(:copycat)  => "="
-  none            => ""
-}
-
 // `water` is what the picture shows, which during a tide is a clean river.
 type Picture { frame: Frame, sighting: Sighting, water: River }
 
@@ -58,9 +52,9 @@ pub fn murky(
   var picture = Picture.new(sighting, River.new(), is_hurting)
   for neighbor in sighting.neighbors {
     (x, y) = (x_of(neighbor.spot) + 3, y_of(neighbor.spot) + 1)
-    mark = if known_jumpy.has(neighbor.id) { "!" } else { "" }
-    picture.put(x, y, mark, palette.false_alarm)
-    picture.put(x + mark.size, y, sign_of(guesses[neighbor.id]), palette.you)
+    badge = signs.badge_of(neighbor.id, known_jumpy, guesses)
+    picture.put(x, y, badge.mark, palette.false_alarm)
+    picture.put(x + badge.mark.size, y, badge.guess, palette.you)
   }
 
   picture.frame
@@ -80,6 +74,12 @@ pub fn revealed(scene: Scene, is_hurting: Bool) -> Frame {
   picture.frame
 }
 
+// Draws the banks of a river whose top left corner is there.
+pub fn draw_banks(edit frame: Frame, left: Int, top: Int) {
+  frame.put(left, top, "▄".repeat(width), palette.ink(palette.bank))
+  frame.put(left, top + height - 1, "▀".repeat(width), palette.ink(palette.bank))
+}
+
 fn x_of(spot: Spot) -> Int { 2 * spot.column }
 
 fn y_of(spot: Spot) -> Int { 1 + 2 * spot.lane }
@@ -88,8 +88,7 @@ fn spot_at(x: Int, y: Int) -> Spot { Spot { column: x / 2, lane: (y - 1) / 2 } }
 
 fn Picture.new(sighting: Sighting, water: River, is_hurting: Bool) -> Picture {
   var picture = Picture { frame: Frame.new((width, height)), sighting, water }
-  picture.frame.put(0, 0, "▄".repeat(width), palette.ink(palette.bank))
-  picture.frame.put(0, height - 1, "▀".repeat(width), palette.ink(palette.bank))
+  draw_banks(edit picture.frame, 0, 0)
   picture.draw_water()
   for neighbor in sighting.neighbors {
     lid: Lid? = if neighbor.look is :open { wide_open } else { none }
@@ -105,10 +104,12 @@ fn Picture.new(sighting: Sighting, water: River, is_hurting: Bool) -> Picture {
 fn Picture.draw_water(edit self) {
   for y in 1..height - 1 {
     for x in 0..width {
-      match @water.at(spot_at(x, y)) {
-        :clean => @put(x, y, fleck(x - 2 * @sighting.tick, y), palette.silt)
-        :gritty => @put(x, y, ":", palette.grit)
-        :foul => @put(x, y, "▒", palette.foul)
+      water = @water.at(spot_at(x, y))
+      if water is :clean {
+        @put(x, y, fleck(x - 2 * @sighting.tick, y), palette.silt)
+      } else {
+        sign = signs.of_water(water)
+        @put(x, y, sign.text, sign.color)
       }
     }
   }

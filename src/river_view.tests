@@ -22,7 +22,7 @@ test "each guess is beside its own clam and after its mark, and hides no shell" 
   text = murky(Sighting.new(new_tide(seed, home: home).now), known_jumpy, guesses, false).text()
   for id, guess in guesses {
     mark = if known_jumpy.has(id) { "!" } else { "" }
-    expect text.contains("▂▂▃{bed.initial(id)}▆{mark}{sign_of(guess)}")
+    expect text.contains("▂▂▃{bed.initial(id)}▆{mark}{signs.of_guess(guess)}")
   }
 
   expect text.count("+") + text.count("?") + text.count("=")
