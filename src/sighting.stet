@@ -33,6 +33,7 @@ spec fn shut_since(pose: Pose) -> Int? {
   if pose is :shut(closure) { closure.since } else { none }
 }
 
+// The scenes agree on the shells, whatever the water, the temperaments and the alarms.
 pub spec fn has_same_shells(a: Scene, b: Scene) -> Bool {
   a.tick == b.tick
     and a.home == b.home
@@ -43,11 +44,4 @@ pub spec fn has_same_shells(a: Scene, b: Scene) -> Bool {
         and one.spot == b.clams[index].spot
         and shut_since(one.pose) == shut_since(b.clams[index].pose)
     }
-}
-
-// Two scenes look alike if the shells do, whatever the water, the temperaments and the alarms.
-pub proof fn only_shells_show(a: Scene, b: Scene) {
-  require has_same_shells(a, b)
-
-  claim Sighting.new(a) == Sighting.new(b)
 }

@@ -160,6 +160,8 @@ pub fn Tide.make(edit self, move: Move) {
 }
 
 pub fn Tide.step(edit self) {
+  // The first is checked as the program runs, so it stops a test that steps too far, and the index
+  // below needs no guard. The second makes the game's own callers prove that it never fails.
   require @outcome() is none
   proved require @outcome() is none
 
