@@ -8,44 +8,42 @@
 5. **Their shells are my only warning.** Nothing else on the screen gives the water away during a tide, until I swallow it.
 6. **The replay tells the truth.** It shows the water that was there, and blames each false alarm on the clam that started it.
 7. **Every tide can be survived,** but not by staying shut, and no game is won by staying open.
-8. **If I hold Space during a tide, I end up shut,** and stay shut for as long as I hold it, even if my terminal lags or is too small for a while.
-9. **No Space is ever ignored while I'm open** in a running tide.
+8. **Space protects me.** It's never ignored while I'm open in a running tide. If I hold it during a tide, I end up shut and stay shut for as long as I hold it, even if my terminal lags or is too small for a while.
+9. **A key that has reached the game takes effect before the river moves again,** however slowly my terminal draws.
 10. **My score is all that I ate,** and it stays on the screen until I ask for a new river or quit.
-11. **The notebook knows only my guesses and what finished tides' replays show.** It tells me nothing of an unfinished tide's water, and never peeks at a temperament.
-12. **Using the notebook changes nothing** in the river, my shell, my health or my score.
-13. **Sitting out never starves me.**
-14. **Sitting out changes nothing in the water or in what my neighbors do,** in this tide or a later one.
-15. **`n` never deals the river that has just ended.**
-16. **A key that has reached the game takes effect before the river moves again,** however slowly my terminal draws.
+11. **The notebook neither peeks nor meddles.** It knows only my guesses and what finished tides' replays show, and so nothing of an unfinished tide's water or of a temperament. Using it changes nothing in the river, my shell, my health or my score.
+12. **Sitting out never starves me,** and changes nothing in the water or in what my neighbors do, in this tide or a later one.
+13. **`n` never deals the river that has just ended.**
 
 ## Other rules
-- A tick is 0.2 seconds, and a tide is 250 ticks. The replay runs at double speed.
-- A game has five tides, and you can starve or be poisoned first. Only the player's food and harm are counted.
-- The tides need 120, 135, 145, 155 and 160 food, and bring more and more patches. Extra food counts for the score, but not toward the next tide.
+### Tides
+- The tides need 120, 135, 145, 155 and 160 food, and bring more and more patches. Extra food counts for the score, but not toward the next tide. Only the player's food and harm are counted.
 - Health starts at 40, falls by one for each harm, and never recovers. At 0 the tide stops at once, and it still has a replay.
-- A tide that's paused before its first tick shows its opening hint and "Enter begin", and not "Paused."
-- A closing shell counts as open, for both food and harm.
-- A shut shell opens at once. A move that's made while the shell is closing is ignored, so a double tap can't reopen it.
-- Every Space during a tide counts as the last Space, whether or not it did anything. So does one that resumes it, after any kind of pause. Those from before the tide began or resumed don't count.
-- The river also carries unseen, harmless grit, and that's what jumpy clams flinch at.
-- The bed has 7 reliable clams, 7 jumpy ones and 10 copycats, and stays the same all game. The first clam in a lane is never a copycat.
-- The player is downstream of them all, in a different lane each tide.
 - A foul patch that misses the player's lane may be just two lanes wide, as grit may.
-- A clam sees up to nine columns upstream, in its own lane and the two beside it, so none can see the player. A copycat takes three ticks to notice a shut neighbor, and ignores its own water.
+- A tide that's paused before its first tick shows its opening hint and "Enter begin".
+
+### Keys
+- A shut shell opens at once. A move that's made while the shell is closing is ignored, so a double tap can't reopen it.
+- Every Space during a tide counts as the last Space, even one that did nothing. Those from before the key that began or resumed it don't count.
+- `s` works in a paused tide too. `n` works only on the last screen, where Enter does nothing.
+- Every screen lists Tab if it works there, and "s sit out" just when that works. The replay calls the notebook "notes", to fit 80 columns.
+
+### The neighbors
+- The bed has 7 reliable clams, 7 jumpy ones and 10 copycats, and stays the same all game. The first clam in a lane is never a copycat. The player is downstream of them all, in a different lane each tide. All temperaments are shown when the game ends.
+- A clam sees up to nine columns upstream, in its own lane and the two beside it, so none can see the player. A copycat takes three ticks to notice a shut neighbor, and ignores its own water. Every clam reopens three ticks after its last fright.
 - An alarm is judged as it starts, and is false if its starter's water wasn't foul then. It stays false, and tagged in the replay, even if foul water then reaches its starter.
 - A copycat that notices several alarms together, true or false, carries the one from the neighbor that's first in the alphabet. It keeps that alarm until it opens, even if another keeps it shut.
-- The replay lists the two latest false alarms, with their copycats. If more than two start in one tick, it lists all of those in a shorter form.
-- A clam that has started a false alarm is marked `!` in every later tide of that game. All temperaments are shown when the game ends.
-- In the notebook, only Tab, `q`, the arrows, `r`, `j`, `c` and `x` do anything. Those four letters do nothing elsewhere.
-- Tab pauses a tide just as `p` does, and it resumes by the same keys and rules. Opening the notebook at the results doesn't pause the replay that follows.
-- A snap is going from open to shut. It counts once, whatever made the clam shut. So a copycat that snaps in grit gets a `:`, and still no `!`.
-- A tide's snaps are counted as soon as its results appear, up to and including its last tick. The notebook's `!` marks are the river's, so they wait for the next tide.
-- In the notebook, ↑ and ↓ keep the place counted from upstream, or take the last clam of a shorter lane.
-- Any guess is allowed, even against the evidence.
-- A guess shows after its clam's `!` on the river, but not in the replay, and after its name on the last screen.
-- Every screen lists Tab if it works there, and "s sit out" just when that works. The replay calls the notebook "notes", to fit 80 columns.
+
+### The replay
+- It runs at double speed, and lists the two latest false alarms, with their copycats. If more than two start in one tick, it lists all of those in a shorter form.
+
+### The notebook
+- It's laid out like the bed, with `YOU` at the end of the player's lane. The picked clam is in brackets, and each time it opens, that's the nearest one in the player's lane. No arrow wraps around, and ↑ and ↓ keep the place counted from upstream, or take the last clam of a shorter lane.
+- Only the keys that README.md lists for it work there, and `r`, `j`, `c` and `x` do nothing elsewhere. It closes to the same screen, where a tide is paused just as by `p`. Opening it at the results doesn't pause the replay that follows.
+- A snap is going from open to shut, whatever the cause, so a copycat that snaps in grit gets a `:`, and still no `!`. A tide's snaps, up to and including its last tick, are counted as soon as its results appear, but its `!` marks wait for the next tide. A new river starts with an empty notebook.
+- Any guess is allowed, even against the evidence. It shows after its clam's `!` on the river, but not in the replay, and after its name on the last screen.
+
+### The terminal
 - With `NO_COLOR`, the player's lane looks like the others, so no screen names a color or a shade.
-- Enter does nothing on the game's last screen, and `n` does nothing on any other.
 - While the terminal is too small or lags, a replay waits, and then goes on by itself.
-- A tick that falls due while the terminal lags is put off to the clock's next beat, so a terminal that's always slow makes a tide longer.
-- Resizes during a lag count in order with the keys. Quitting waits its turn too.
+- In a lag, resizes and quitting take their turn with the keys. A tick that falls due is put off to the clock's next beat, so a terminal that's always slow makes a tide longer.
