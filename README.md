@@ -59,9 +59,9 @@ The proofs start from a key that the game has already read, or a tick of its clo
 
 **The river plays fair.** A tide starts clean, and water enters only upstream and moves down its own lane, one column a tick. Foul water is three or more lanes wide as it reaches you, give or take a tick, and grit is never more than two. Your neighbors react only to their own water or to the clams that they can see, as their temperaments say. A player who could see five columns ahead would win unharmed on every river. Staying shut loses any tide, and staying open loses the game.
 
-**Your shell does what you tell it.** Each tick that you aren't shut adds one harm in foul water, and otherwise one food. Nothing gets in once you're shut. No key can hurry or stop a closing shell. In a running tide, Space always starts to close an open one. If Space repeats at least once between ticks, you're shut within five ticks and stay shut, though the first press can open a shell that was shut. That holds through a pause by `p`, if one repeat resumes the tide and another comes before its next tick.
+**Your shell protects you.** Each tick that you aren't shut adds one harm in foul water, and otherwise one food. Nothing gets in once you're shut. No key can hurry or stop a closing shell. In a running tide, Space always starts to close an open one. If Space repeats at least once between ticks, you're shut within five ticks and stay shut, though the first press can open a shell that was shut. That holds through a pause by `p`, if one repeat resumes the tide and another comes before its next tick.
 
-**You can take a break.** Nothing moves while a tide is paused or the notebook is open, and using the notebook changes nothing in the game. Sitting out never starves you, and can't harm you if you're already shut. It changes nothing in the water or in what your neighbors do, in this tide or a later one.
+**You can take a break.** Nothing moves while a tide is paused or the notebook is open, and using the notebook changes nothing in the river, your shell, your health or your score. Sitting out never starves you, and can't harm you if you're already shut. It changes nothing in the water or in what your neighbors do, in this tide or a later one.
 
 **The screen gives nothing away.** Until a tide ends, unseen water changes no character or color on the screen, except by shutting a shell or by being swallowed. The notebook's page can't depend on a temperament, or on an unfinished tide's water.
 
